@@ -1,0 +1,150 @@
+// Promises of rope, and the rule that decides which of them are called in.
+//
+// A set of promises is written as one Bool for each promise in a list.
+import ./valley { Bridge, Demand, Gift, Village }
+
+// These neighbors must give this many ropes between them, to one bridge or, if none, in all.
+pub data Term { neighbors: List<Village>, ropes: Demand, bridge: Bridge? }
+
+// The condition is that every term is met, so a promise with no terms is unconditional.
+pub data Promise { giver: Village, bridge: Bridge, ropes: Gift, terms: List<Term> = [] }
+
+// What one promise adds toward a term. A village can't meet its own condition.
+spec fn share(promise: Promise, asker: Village, term: Term) -> Int {
+  is_named = promise.giver != asker and term.neighbors.has(promise.giver)
+  is_wanted = term.bridge is none or term.bridge == promise.bridge
+  if is_named and is_wanted { promise.ropes } else { 0 }
+}
+
+// What the chosen promises among the first `count` add toward a term.
+spec fn support(
+  promises: [Promise],
+  chosen: [Bool],
+  asker: Village,
+  term: Term,
+  count: Int,
+) -> Int {
+  decreases count
+
+  if count <= 0 { return 0 }
+  before = support(promises, chosen, asker, term, count - 1)
+  promise = promises.get(count - 1) else return before
+  if chosen.get(count - 1) == true { before + share(promise, asker, term) } else { before }
+}
+
+pub spec fn is_supported(promise: Promise, promises: [Promise], chosen: [Bool]) -> Bool {
+  every term in promise.terms {
+    support(promises, chosen, promise.giver, term, promises.size) >= term.ropes
+  }
+}
+
+// Every chosen promise has its condition met by the other chosen ones.
+pub spec fn holds_together(promises: [Promise], chosen: [Bool]) -> Bool {
+  chosen.size == promises.size and every i in 0..promises.size {
+    if chosen[i] { is_supported(promises[i], promises, chosen) }
+  }
+}
+
+pub spec fn is_within(part: [Bool], whole: [Bool]) -> Bool {
+  part.size == whole.size and every i in 0..part.size {
+    if part[i] { whole[i] }
+  }
+}
+
+// No set that holds together has a promise that `chosen` lacks.
+pub spec fn leaves_none_out(promises: [Promise], chosen: [Bool]) -> Bool {
+  every other: List<Bool> {
+    if holds_together(promises, other) { is_within(other, chosen) }
+  }
+}
+
+// How many ropes the chosen promises give toward one of `asker`'s terms.
+pub fn Term.ropes_given(self, asker: Village, promises: [Promise], chosen: [Bool]) -> Int {
+  require chosen.size == promises.size
+  claim result == support(promises, chosen, asker, self, promises.size)
+
+  var total = 0
+  for i, promise in promises {
+    invariant total == support(promises, chosen, asker, self, i)
+
+    if not chosen[i] or promise.giver == asker { continue }
+    if @bridge is some(bridge) and bridge != promise.bridge { continue }
+    if @neighbors.has(promise.giver) { total += promise.ropes }
+  }
+
+  total
+}
+
+fn Promise.is_met(self, promises: [Promise], chosen: [Bool]) -> Bool {
+  require chosen.size == promises.size
+  claim result == is_supported(self, promises, chosen)
+
+  @terms.all(term => term.ropes_given(@giver, promises, chosen) >= term.ropes)
+}
+
+// Returns the promises whose conditions the standing ones meet.
+pub fn still_standing(promises: [Promise], standing: [Bool]) -> List<Bool> {
+  require standing.size == promises.size
+  claim result.size == promises.size
+  claim every i in 0..promises.size {
+    result[i] == (standing[i] and is_supported(promises[i], promises, standing))
+  }
+
+  List.filled_by(promises.size, i => standing[i] and promises[i].is_met(promises, standing))
+}
+
+// Returns the largest set of promises that support one another. It starts from all of them and
+// lets the unmet ones fall away, since building up from none would miss promises in a circle.
+pub fn call_in(promises: [Promise]) -> List<Bool> {
+  claim holds_together(promises, result)
+  claim leaves_none_out(promises, result)
+  claim terminates
+
+  var standing = List.filled(promises.size, true)
+  loop {
+    invariant standing.size == promises.size and leaves_none_out(promises, standing)
+    decreases standing.count(is_standing => is_standing)
+
+    next = still_standing(promises, standing)
+    if next == standing { return standing }
+    prove every other: List<Bool> {
+      if holds_together(promises, other) { is_within(other, next) }
+    } by {
+      stays_supported(promises, other, standing)
+    }
+
+    standing = next
+  }
+}
+
+// A promise that's supported by one set is supported by any set around it.
+proof fn stays_supported(promises: [Promise], part: [Bool], whole: [Bool]) {
+  require is_within(part, whole)
+  claim every promise in promises {
+    if is_supported(promise, promises, part) { is_supported(promise, promises, whole) }
+  }
+
+  prove every promise in promises {
+    every term in promise.terms {
+      support(promises, part, promise.giver, term, promises.size)
+        <= support(promises, whole, promise.giver, term, promises.size)
+    }
+  } by {
+    support_grows(promises, part, whole, promise.giver, term, promises.size)
+  }
+}
+
+proof fn support_grows(
+  promises: [Promise],
+  part: [Bool],
+  whole: [Bool],
+  asker: Village,
+  term: Term,
+  count: Int,
+) {
+  require is_within(part, whole)
+  decreases count
+  claim support(promises, part, asker, term, count) <= support(promises, whole, asker, term, count)
+
+  if count > 0 { support_grows(promises, part, whole, asker, term, count - 1) }
+}

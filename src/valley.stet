@@ -1,0 +1,16 @@
+// The names and amounts that are the same in every game.
+
+pub type Village = anqa | belu | chaska | dorma | eshi
+
+// Each bridge is named for the trade that crosses it.
+pub type Bridge = salt | wool | maize | tin
+
+// How many ropes each village has.
+pub const stock = 16
+
+// An amount that one village could give.
+pub type Gift = Int where 1 <= it <= stock
+
+// An amount that a village's four neighbors could give between them.
+pub const neighbors_stock = 4 * stock
+pub type Demand = Int where 1 <= it <= neighbors_stock
