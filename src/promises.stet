@@ -9,6 +9,10 @@ pub data Term { neighbors: List<Village>, ropes: Demand, bridge: Bridge? }
 // The condition is that every term is met, so a promise with no terms is unconditional.
 pub data Promise { giver: Village, bridge: Bridge, ropes: Gift, terms: List<Term> = [] }
 
+pub fn Promise.is_for(self, giver: Village, bridge: Bridge) -> Bool {
+  @giver == giver and @bridge == bridge
+}
+
 // What one promise adds toward a term. A village can't meet its own condition.
 spec fn share(promise: Promise, asker: Village, term: Term) -> Int {
   is_named = promise.giver != asker and term.neighbors.has(promise.giver)

@@ -1,0 +1,57 @@
+// The board on which the villages post their promises.
+import ./promises { Promise }
+import ./valley { Bridge, Village, stock }
+
+pub type Board { pub readonly promises: List<Promise> = [] }
+  // No village has promised more rope than it has.
+  claim every village: Village { total_promised(@promises, village) <= stock }
+
+  // A village has at most one promise for each bridge.
+  claim every i in 0..@promises.size {
+    every j in 0..i {
+      not @promises[j].is_for(@promises[i].giver, @promises[i].bridge)
+    }
+  }
+
+// `free` is the most that the village could promise to that bridge.
+pub data NotEnoughRope { free: Int }
+
+pub spec fn total_promised(promises: [Promise], village: Village) -> Int {
+  promises.sum(promise => if promise.giver == village { promise.ropes } else { 0 })
+}
+
+pub fn Board.new() -> Board { Board {} }
+
+pub fn Board.promise(self, giver: Village, bridge: Bridge) -> Promise? {
+  @promises.first_where(promise => promise.is_for(giver, bridge))
+}
+
+// The ropes that a village hasn't promised to the other bridges.
+pub fn Board.free_for(self, giver: Village, bridge: Bridge) -> Int {
+  claim result == stock - total_promised(apart_from(@promises, giver, bridge), giver)
+
+  others = @promises.filter(promise => not promise.is_for(giver, bridge))
+  stock - others.sum(promise => if promise.giver == giver { promise.ropes } else { 0 })
+}
+
+spec fn apart_from(promises: [Promise], giver: Village, bridge: Bridge) -> [Promise] {
+  promises.filter(promise => promise.giver != giver or promise.bridge != bridge)
+}
+
+// Posts a promise, in place of any that its giver had for the same bridge.
+pub fn Board.post(edit self, promise: Promise) {
+  spec others = apart_from(old @promises, promise.giver, promise.bridge)
+  claim fails == (total_promised(others, promise.giver) + promise.ropes > stock)
+  claim @promises == if fails { old @promises } else { others + [promise] }
+
+  free = @free_for(promise.giver, promise.bridge)
+  if promise.ropes > free { fail NotEnoughRope { free } }
+  @withdraw(promise.giver, promise.bridge)
+  @promises.push(promise)
+}
+
+pub fn Board.withdraw(edit self, giver: Village, bridge: Bridge) {
+  claim @promises == apart_from(old @promises, giver, bridge)
+
+  @promises.retain(promise => not promise.is_for(giver, bridge))
+}
