@@ -14,3 +14,10 @@ pub type Gift = Int where 1 <= it <= stock
 // An amount that a village's four neighbors could give between them.
 pub const neighbors_stock = 4 * stock
 pub type Demand = Int where 1 <= it <= neighbors_stock
+
+// How many ropes each bridge takes, in the order of Bridge's cases. No village can build one alone.
+pub type Cost = Int where stock < it <= neighbors_stock
+pub type Costs = [Cost; 4]
+
+// The trade that one village gains from each bridge, in the order of Bridge's cases.
+pub type Needs = [u8; 4]

@@ -1,0 +1,96 @@
+// What comes of a board: who owes what, which bridges are built, and who wins.
+import ./board { Board, total_promised }
+import ./promises { Promise, call_in, holds_together, leaves_none_out }
+import ./valley { Bridge, Costs, Needs, Village, stock }
+
+// `called` says which of the promises are called in.
+pub type Settlement {
+  pub readonly promises: List<Promise>,
+  pub readonly called: List<Bool>,
+  pub readonly costs: Costs,
+}
+  claim holds_together(@promises, @called)
+  claim leaves_none_out(@promises, @called)
+  claim every village: Village { total_promised(@promises, village) <= stock }
+
+pub fn settle(board: Board, costs: Costs) -> Settlement {
+  claim result.promises == board.promises and result.costs == costs
+
+  Settlement { promises: board.promises, called: call_in(board.promises), costs }
+}
+
+// Adds up the ropes of the promises that are called in and pass a test.
+spec fn Settlement.ropes_called(self, count: Int, counts: fn(Promise) -> Bool) -> Int {
+  range_list(0, count).sum(i => {
+    is_called = @called.get(i) == true
+    if is_called and @promises.get(i) is some(it) and counts(it) { it.ropes } else { 0 }
+  })
+}
+
+// The ropes that a village has to weave, even for bridges that aren't built.
+pub fn Settlement.owed(self, village: Village) -> Int {
+  claim result == @ropes_called(@promises.size, promise => promise.giver == village)
+  claim 0 <= result <= stock
+
+  var total = 0
+  for i, promise in @promises {
+    invariant total == @ropes_called(i, it => it.giver == village)
+    invariant 0 <= total <= total_promised(@promises[..i], village)
+
+    if @called[i] and promise.giver == village { total += promise.ropes }
+  }
+
+  total
+}
+
+pub fn Settlement.supplied(self, bridge: Bridge) -> Int {
+  claim result == @ropes_called(@promises.size, promise => promise.bridge == bridge)
+
+  var total = 0
+  for i, promise in @promises {
+    invariant total == @ropes_called(i, it => it.bridge == bridge)
+
+    if @called[i] and promise.bridge == bridge { total += promise.ropes }
+  }
+
+  total
+}
+
+pub fn Settlement.cost(self, bridge: Bridge) -> Int { @costs[Int(bridge)] }
+
+pub fn Settlement.is_built(self, bridge: Bridge) -> Bool {
+  claim result
+    == (@ropes_called(@promises.size, promise => promise.bridge == bridge) >= @costs[Int(bridge)])
+
+  @supplied(bridge) >= @cost(bridge)
+}
+
+pub fn Settlement.built(self) -> List<Bridge> {
+  claim every bridge: Bridge { result.has(bridge) == @is_built(bridge) }
+
+  Bridge.all.filter(bridge => @is_built(bridge))
+}
+
+pub fn Settlement.trade(self, needs: Needs) -> Int {
+  Bridge.all.sum(bridge => if @is_built(bridge) { Int(needs[Int(bridge)]) } else { 0 })
+}
+
+pub fn Settlement.score(self, village: Village, needs: Needs) -> Int {
+  claim result
+    == Int(@is_built(:salt)) * needs[0]
+      + Int(@is_built(:wool)) * needs[1]
+      + Int(@is_built(:maize)) * needs[2]
+      + Int(@is_built(:tin)) * needs[3]
+      - @owed(village)
+
+  @trade(needs) - @owed(village)
+}
+
+// The villages with the best score. `scores` is in the order of Village's cases.
+pub fn winners(scores: [Int; 5]) -> List<Village> {
+  claim every village: Village {
+    result.has(village) == every score in scores { score <= scores[Int(village)] }
+  }
+
+  Village.all.filter(village => scores.all(score => score <= scores[Int(village)]))
+}

@@ -1,0 +1,41 @@
+import ./promises { Term }
+import ./valley { Gift }
+
+const costs: Costs = [20, 20, 20, 20]
+const needs: Needs = [9, 5, 2, 0]
+
+fn settled(promises: [Promise]) -> Settlement {
+  var board = Board()
+  for promise in promises { board.post(promise) }
+  settle(board, costs)
+}
+
+test "a bridge that's one rope short isn't built, and its rope is still owed" {
+  outcome = settled([
+    Promise { giver: :anqa, bridge: :salt, ropes: 9 },
+    Promise { giver: :belu, bridge: :salt, ropes: 10 },
+  ])
+  expect outcome.supplied(:salt) == 19 and outcome.built().is_empty()
+  expect outcome.score(:anqa, needs) == -9
+}
+
+test "a built bridge brings trade to everyone, and spare rope is still owed" {
+  ropes: Gift = each(14, 15)
+  outcome = settled([
+    Promise { giver: :anqa, bridge: :salt, ropes: 6 },
+    Promise { giver: :belu, bridge: :salt, ropes },
+  ])
+  expect outcome.built() == [:salt]
+  expect outcome.score(:anqa, needs) == 3 and outcome.score(:belu, needs) == 9 - ropes
+}
+
+test "a promise that isn't called in costs nothing and supplies nothing" {
+  terms: List<Term> = [Term { neighbors: [:belu], ropes: 1, bridge: :salt }]
+  outcome = settled([Promise { giver: :anqa, bridge: :salt, ropes: 10, terms }])
+  expect outcome.owed(:anqa) == 0 and outcome.built().is_empty()
+}
+
+test "the best score wins, even if it's a loss, and a tie is shared" {
+  expect winners([-3, -1, -2, -4, -9]) == [:belu]
+  expect winners([7, 0, 7, 6, -1]) == [:anqa, :chaska]
+}
