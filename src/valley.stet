@@ -1,9 +1,22 @@
 // The names and amounts that are the same in every game.
 
-pub type Village = anqa | belu | chaska | dorma | eshi
+pub table Village | title: Str {
+  anqa            | "Anqa"
+  belu            | "Belu"
+  chaska          | "Chaska"
+  dorma           | "Dorma"
+  eshi            | "Eshi"
+}
+
+pub fn Village.neighbors(self) -> List<Village> { Village.all.filter(other => other != self) }
 
 // Each bridge is named for the trade that crosses it.
-pub type Bridge = salt | wool | maize | tin
+pub table Bridge | title: Str {
+  salt           | "Salt"
+  wool           | "Wool"
+  maize          | "Maize"
+  tin            | "Tin"
+}
 
 // How many ropes each village has.
 pub const stock = 16

@@ -1,0 +1,61 @@
+fn read_line(line: Str) -> Command? { parse(line, :anqa, [20, 22, 24, 26]) }
+
+fn terms_of(line: Str) -> List<Term> {
+  some(:give(promise)) = read_line(line) else panic("the line isn't a promise")
+  promise.terms
+}
+
+fn complaint(line: Str) -> Text {
+  _ = read_line(line) catch e { return e.message }
+  "none"
+}
+
+test "a promise reads the same in full and in short" {
+  line = each(
+    "Give 6 ropes to Salt if Belu and Chaska give 10 between them",
+    "give 6 salt if chaska, belu, belu give 10 to salt",
+    "  give 6 s if b c give 10 ",
+  )
+  terms: List<Term> = [Term { neighbors: [:belu, :chaska], ropes: 10, bridge: :salt }]
+  expect read_line(line) == :give(Promise { giver: :anqa, bridge: :salt, ropes: 6, terms })
+}
+
+test "the rest is what the bridge takes beyond the promise" {
+  expect terms_of("give 6 to wool if others give the rest")
+    == [Term { neighbors: [:belu, :chaska, :dorma, :eshi], ropes: 16, bridge: :wool }]
+}
+
+test "a condition can have several terms, about other bridges or all of them" {
+  expect terms_of("give 2 to tin if eshi gives 3 to maize and belu and dorma give 9 in all") == [
+    Term { neighbors: [:eshi], ropes: 3, bridge: :maize },
+    Term { neighbors: [:belu, :dorma], ropes: 9, bridge: none },
+  ]
+}
+
+test "the simple commands" {
+  expect terms_of("give 16 to tin").is_empty()
+  expect read_line("withdraw maize") == :withdraw(:maize)
+  expect read_line("DONE") == :done
+  expect read_line("  ") is none
+}
+
+test "a mistake is named" {
+  expect complaint("build") == "That isn't a command. Type help to see them."
+  expect complaint("give 17 salt") == `Expected a number of ropes from 1 to 16, but found "17".`
+  expect complaint("give 0 salt") == `Expected a number of ropes from 1 to 16, but found "0".`
+  expect complaint("give 3") == "Expected a bridge (salt, wool, maize or tin), but the line ended."
+  expect complaint("give 3 salt belu") == `Expected "if" and a condition, but found "belu".`
+  expect complaint("give 3 salt if anqa gives 1") == "A condition can only name your neighbors."
+  expect complaint("give 3 salt if zed gives 1")
+    == `Expected a neighbor's name, or "others", but found "zed".`
+  expect complaint("give 3 salt if belu gives 65")
+    == `Expected a number of ropes from 1 to 64, but found "65".`
+  expect complaint("give 3 salt if belu gives 1 or eshi gives 1")
+    == `Expected the end of the line, but found "or".`
+}
+
+test "any line is read or refused, and a promise is always the player's own" (line: Text) {
+  start = each("", "give ", "give 3 salt if ", "give 3 salt if belu gives ")
+  command = read_line(start + line) catch _ { return }
+  if command is some(:give(promise)) { expect promise.giver == :anqa }
+}
