@@ -19,6 +19,19 @@ pub fn settle(board: Board, costs: Costs) -> Settlement {
   Settlement { promises: board.promises, called: call_in(board.promises), costs }
 }
 
+pub fn Settlement.promise(self, giver: Village, bridge: Bridge) -> Promise? {
+  @promises.first_where(promise => promise.is_for(giver, bridge))
+}
+
+pub fn Settlement.is_called(self, giver: Village, bridge: Bridge) -> Bool {
+  @promises.find_where(promise => promise.is_for(giver, bridge)) is some(at) and @called[at]
+}
+
+// The ropes that are promised to a bridge, whether or not they're called in.
+pub fn Settlement.offered(self, bridge: Bridge) -> Int {
+  @promises.sum(promise => if promise.bridge == bridge { promise.ropes } else { 0 })
+}
+
 // Adds up the ropes of the promises that are called in and pass a test.
 spec fn Settlement.ropes_called(self, count: Int, counts: fn(Promise) -> Bool) -> Int {
   range_list(0, count).sum(i => {

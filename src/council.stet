@@ -1,0 +1,12 @@
+// All that every village can see.
+import ./board { Board }
+import ./settlement { Settlement, settle }
+import ./valley { Costs }
+
+pub const rounds = 6
+pub type Round = Int where 1 <= it <= rounds
+
+pub data Council { costs: Costs, board: Board = Board(), round: Round = 1 }
+
+// What would happen if the talks ended now.
+pub fn Council.settlement(self) -> Settlement { settle(@board, @costs) }

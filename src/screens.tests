@@ -1,0 +1,51 @@
+import ./commands
+
+fn council_of(lines: [(Village, Str)]) -> Council {
+  var council = Council { costs: [20, 22, 24, 18] }
+  for (village, line) in lines {
+    command = commands.parse(line, village, council.costs)
+    some(:give(promise)) = command else panic("the line isn't a promise")
+    council.board.post(promise)
+  }
+
+  council
+}
+
+const chain: [(Village, Str); 3] = [
+  (:belu, "give 9 to salt if chaska gives 10"),
+  (:chaska, "give 10 to salt if anqa and belu give 10"),
+  (:eshi, "give 2 to wool"),
+]
+
+test "the board shows each bridge, its promises and the player's standing" {
+  expect board(council_of(chain), :eshi, [1, 2, 3, 4]) == """
+    === Round 1 of 6 ===
+
+    Salt bridge, worth 1 to you
+      |------------------- | 0 of 20 called in, 19 offered
+      waiting  Belu    9 if Chaska gives 10
+      waiting  Chaska 10 if Anqa and Belu give 10
+
+    Wool bridge, worth 2 to you
+      |==                    | 2 of 22 called in, 2 offered
+      called   You     2 with no condition
+
+    Maize bridge, worth 3 to you
+      |                        | 0 of 24 called in, 0 offered
+
+    Tin bridge, worth 4 to you
+      |                  | 0 of 18 called in, 0 offered
+
+    You've promised 2 of your 16 ropes. As things stand: 0 trade - 2 labor = -2.
+    """
+}
+
+test "the ripples of one rope are told, both ways" {
+  without = council_of(chain).settlement()
+  with_one = council_of([chain[0], chain[1], chain[2], (:anqa, "give 1 to salt")]).settlement()
+  expect ripples(without, with_one, :anqa)
+    == ["  * Salt: That triggers Belu and Chaska. It's supplied!"]
+  expect ripples(with_one, without, :anqa)
+    == ["  * Salt: That unravels Belu and Chaska. It falls short!"]
+  expect ripples(without, without, :anqa).is_empty()
+}
