@@ -1,0 +1,72 @@
+// The last screen, which is the only one that shows every village's needs.
+import unicode
+import ./settlement { Settlement, winners }
+import ./valley { Bridge, Needs, Village }
+import ./wording
+
+pub fn screen(outcome: Settlement, player: Village, needs: [Needs; 5]) -> Text {
+  var scores = [0; 5]
+  for village in Village.all {
+    scores[Int(village)] = outcome.score(village, needs[Int(village)])
+  }
+
+  """
+    === The promises are called in ===
+
+    {Bridge.all.map(bridge => fate(outcome, bridge)).join("\n")}
+
+    What each bridge was worth to each village, and (the ropes it gave):
+    {score_table(outcome, needs, scores)}
+    {verdict(winners(scores), player)}
+    """
+}
+
+fn fate(outcome: Settlement, bridge: Bridge) -> Text {
+  supplied = outcome.supplied(bridge)
+  ropes = "{supplied} of {outcome.cost(bridge)} ropes"
+  name = bridge.title.pad_end(5)
+  if outcome.is_built(bridge) { return "{name} /\\_____________/\\  is built, with {ropes}." }
+  if supplied > 0 {
+    return "{name} /\\____,        /\\  hangs unfinished, with {ropes}."
+  }
+
+  "{name} /\\             /\\  is never begun."
+}
+
+fn score_table(outcome: Settlement, needs: [Needs; 5], scores: [Int; 5]) -> Text {
+  var header: List<Text> = [""]
+  header.append(Bridge.all.map(bridge => "{bridge.title}"))
+  header.append(["Trade", "Labor", "Score"])
+  var rows: List<List<Text>> = [header]
+  for village in Village.all.sorted_by(village => -scores[Int(village)]) {
+    own = needs[Int(village)]
+    var row: List<Text> = [village.title]
+    for bridge in Bridge.all {
+      is_called = outcome.is_called(village, bridge)
+      gift = if is_called and outcome.promise(village, bridge) is some(it) {
+        " ({it.ropes})"
+      } else {
+        ""
+      }
+
+      row.push("{own[Int(bridge)]}".pad_start(2) + gift)
+    }
+
+    row.append(["{outcome.trade(own)}", "{outcome.owed(village)}", "{scores[Int(village)]}"])
+    rows.push(row)
+  }
+
+  unicode.format_table(rows, [:left, :left, :left, :left, :left, :right, :right, :right])
+}
+
+fn verdict(best: [Village], player: Village) -> Text {
+  if best.size == Village.all.size { return "All five villages tie." }
+  if best.size > 1 { return "{wording.names(best)} share the win." }
+  if best.has(player) { "You win, for {player.title}!" } else { "{wording.names(best)} wins." }
+}
+
+test "the verdict names the winners" {
+  expect verdict([:anqa], :anqa) == "You win, for Anqa!"
+  expect verdict([:eshi], :anqa) == "Eshi wins."
+  expect verdict([:anqa, :eshi], :anqa) == "Anqa and Eshi share the win."
+}

@@ -1,0 +1,100 @@
+// One game, from the deal to the ending. It takes the player's lines and returns the replies.
+import random
+import ./commands
+import ./council { Council, rounds }
+import ./deal { deal }
+import ./ending
+import ./screens
+import ./settlement { Settlement }
+import ./valley { Needs, Village, stock }
+
+const player: Village = :anqa
+
+const rules = """
+  Five villages must renew four grass bridges, and you speak for Anqa. Each
+  village has {stock} ropes, and its own secret need for each crossing.
+
+  For {rounds} rounds, you and then your neighbors post and revise promises. Then the
+  largest set of promises that meet one another's conditions is called in, and
+  each bridge that's fully supplied is built.
+
+  You score the worth of every built bridge, whoever paid for it, minus 1 labor
+  for each of your ropes that's called in, even if its bridge falls short.
+  The best score wins.
+  """
+
+const usage = """
+  give 3 to salt                               promise rope, with no condition
+  give 6 to salt if others give the rest       pay only if the bridge is built
+  give 6 to salt if belu and chaska give 10    name the neighbors you count on
+  give 2 to tin if eshi gives 5 to wool        trade one bridge for another
+  give 2 to tin if eshi gives 9 in all         count rope for any bridge
+  withdraw salt                                take a promise back
+  done                                         end your turn
+  board, help, quit
+
+  Join conditions with "and". A new promise for a bridge replaces your old one,
+  and you can try as many as you like before you type done.
+  """
+
+pub type Game { council: Council, needs: [Needs; 5], pub readonly is_over: Bool = false }
+
+pub fn Game.new(seed: u64) -> Game {
+  var rng = random.new(seed)
+  dealt = deal(edit rng)
+  Game { council: Council { costs: dealt.costs }, needs: dealt.needs }
+}
+
+pub fn Game.opening(self) -> Text { "{rules}\n\n{usage}\n\n{@board_screen()}" }
+
+pub fn Game.prompt(self) -> Text { "Round {@council.round}: your promise, or done?" }
+
+// Returns none for a blank line.
+pub fn Game.answer(edit self, line: Str) -> Text? {
+  require not @is_over
+
+  command = commands.parse(line, player, @council.costs) catch e { return e.message }
+  before = @council.settlement()
+  match try command {
+    :give(promise) => {
+      @council.board.post(promise) catch e {
+        return "You have only {e.free.with_noun("rope")} free. Lower or withdraw another promise."
+      }
+
+      @aftermath(before)
+    }
+    :withdraw(bridge) => {
+      if before.promise(player, bridge) is none { return "You have no promise for {bridge.title}." }
+      @council.board.withdraw(player, bridge)
+      @aftermath(before)
+    }
+    :board => @board_screen()
+    :done => @end_round()
+    :help => "{rules}\n\n{usage}"
+    :quit => @leave()
+  }
+}
+
+pub fn Game.leave(edit self) -> Text {
+  @is_over = true
+  "You leave the council, and nothing is settled."
+}
+
+fn Game.board_screen(self) -> Text { screens.board(@council, player, @needs[Int(player)]) }
+
+fn Game.aftermath(self, before: Settlement) -> Text {
+  after = @council.settlement()
+  var lines = screens.ripples(before, after, player)
+  lines.push(screens.standing(after, player, @needs[Int(player)]))
+  lines.join("\n")
+}
+
+fn Game.end_round(edit self) -> Text {
+  if @council.round == rounds {
+    @is_over = true
+    return ending.screen(@council.settlement(), player, @needs)
+  }
+
+  @council.round += 1
+  @board_screen()
+}
