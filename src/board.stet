@@ -55,3 +55,23 @@ pub fn Board.withdraw(edit self, giver: Village, bridge: Bridge) {
 
   @promises.retain(promise => not promise.is_for(giver, bridge))
 }
+
+// Replaces all of one village's promises.
+pub fn Board.revise(edit self, giver: Village, promises: [Promise]) {
+  require promises.all(promise => promise.giver == giver)
+  claim if fails { @promises == old @promises }
+  claim not_from(@promises, giver) == not_from(old @promises, giver)
+
+  var revised = Board { promises: @promises.filter(promise => promise.giver != giver) }
+  for promise in promises {
+    invariant not_from(revised.promises, giver) == not_from(@promises, giver)
+
+    revised.post(promise)
+  }
+
+  self = revised
+}
+
+spec fn not_from(promises: [Promise], giver: Village) -> [Promise] {
+  promises.filter(promise => promise.giver != giver)
+}

@@ -26,3 +26,14 @@ test "withdrawing takes down just that promise" {
   board.withdraw(:anqa, :salt)
   expect board.promises.map(promise => promise.ropes) == [2, 3]
 }
+
+test "a revision replaces all of a village's promises, or none" {
+  var board = Board()
+  board.post(Promise { giver: :anqa, bridge: :salt, ropes: 1 })
+  board.post(Promise { giver: :belu, bridge: :salt, ropes: 16 })
+  tin = Promise { giver: :belu, bridge: :tin, ropes: 9 }
+  expect board.revise(:belu, [tin, Promise { ..tin, bridge: :wool }]) fails NotEnoughRope { .. }
+  expect board.promises.map(promise => promise.ropes) == [1, 16]
+  board.revise(:belu, [tin])
+  expect board.promises.map(promise => promise.ropes) == [1, 9]
+}

@@ -1,15 +1,4 @@
-import ./commands
-
-fn council_of(lines: [(Village, Str)]) -> Council {
-  var council = Council { costs: [20, 22, 24, 18] }
-  for (village, line) in lines {
-    command = commands.parse(line, village, council.costs)
-    some(:give(promise)) = command else panic("the line isn't a promise")
-    council.board.post(promise)
-  }
-
-  council
-}
+import ./helpers { council_of }
 
 const chain: [(Village, Str); 3] = [
   (:belu, "give 9 to salt if chaska gives 10"),
