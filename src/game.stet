@@ -4,6 +4,7 @@ import ./commands
 import ./council { Council, rounds }
 import ./deal { deal }
 import ./ending
+import ./rivals { Rival }
 import ./screens
 import ./settlement { Settlement }
 import ./valley { Needs, Village, stock }
@@ -14,7 +15,7 @@ const rules = """
   Five villages must renew four grass bridges, and you speak for Anqa. Each
   village has {stock} ropes, and its own secret need for each crossing.
 
-  For {rounds} rounds, you and then your neighbors post and revise promises. Then the
+  For {rounds} rounds, the villages take turns to post and revise promises. Then the
   largest set of promises that meet one another's conditions is called in, and
   each bridge that's fully supplied is built.
 
@@ -37,17 +38,28 @@ const usage = """
   and you can try as many as you like before you type done.
   """
 
-pub type Game { council: Council, needs: [Needs; 5], pub readonly is_over: Bool = false }
-
-pub fn Game.new(seed: u64) -> Game {
-  var rng = random.new(seed)
-  dealt = deal(edit rng)
-  Game { council: Council { costs: dealt.costs }, needs: dealt.needs }
+pub type Game {
+  council: Council,
+  needs: [Needs; 5],
+  rivals: List<Rival>,
+  seat: Size = 0,  // whose turn it is, among the council's speakers
+  pub readonly is_over: Bool = false,
 }
 
-pub fn Game.opening(self) -> Text { "{rules}\n\n{usage}\n\n{@board_screen()}" }
+// Deals a game and plays up to the player's first turn. Returns it with its opening text.
+pub fn start(seed: u64) -> (Game, Text) {
+  var rng = random.new(seed)
+  dealt = deal(edit rng)
+  var council = Council { costs: dealt.costs }
+  rng.shuffle(edit council.speakers)
+  rivals = player.neighbors()
+    .map(village => Rival(village, dealt.needs[Int(village)], random.stream(seed, Int(village))))
+  var game = Game { council, needs: dealt.needs, rivals }
+  opening = "{rules}\n\n{usage}\n\n{screens.round_title(game.council)}\n\n{game.play_rivals()}"
+  (game, opening)
+}
 
-pub fn Game.prompt(self) -> Text { "Round {@council.round}: your promise, or done?" }
+pub fn Game.prompt(self) -> Text { screens.prompt(@council, player) }
 
 // Returns none for a blank line.
 pub fn Game.answer(edit self, line: Str) -> Text? {
@@ -69,7 +81,10 @@ pub fn Game.answer(edit self, line: Str) -> Text? {
       @aftermath(before)
     }
     :board => @board_screen()
-    :done => @end_round()
+    :done => {
+      @seat += 1
+      @play_rivals()
+    }
     :help => "{rules}\n\n{usage}"
     :quit => @leave()
   }
@@ -89,12 +104,42 @@ fn Game.aftermath(self, before: Settlement) -> Text {
   lines.join("\n")
 }
 
-fn Game.end_round(edit self) -> Text {
-  if @council.round == rounds {
-    @is_over = true
-    return ending.screen(@council.settlement(), player, @needs)
+// Plays on until it's the player's turn or the game ends, and tells what happened.
+fn Game.play_rivals(edit self) -> Text {
+  var paragraphs = List<Text>()
+  loop {
+    var moves = List<Text>()
+    while @council.speakers.get(@seat) is some(speaker) and speaker != player {
+      moves.append(@play_rival(speaker))
+      @seat += 1
+    }
+
+    if not moves.is_empty() { paragraphs.push(moves.join("\n")) }
+    if @seat < @council.speakers.size {
+      paragraphs.push(@board_screen())
+      break
+    }
+
+    if @council.round == rounds {
+      @is_over = true
+      paragraphs.push(ending.screen(@council.settlement(), player, @needs))
+      break
+    }
+
+    @council.round += 1
+    @seat = 0
+    paragraphs.push(screens.round_title(@council))
   }
 
-  @council.round += 1
-  @board_screen()
+  paragraphs.join("\n\n")
+}
+
+fn Game.play_rival(edit self, village: Village) -> List<Text> {
+  before = @council.settlement()
+  edit rival =
+    @rivals.first_where(it => it.village == village) else panic("it's a computer village")
+  promises = rival.speak(@council)
+  @council.board.revise(village, promises) catch _ { panic("a rival stays within its stock") }
+  after = @council.settlement()
+  [screens.move(before, after, village)] + screens.ripples(before, after, village)
 }

@@ -1,7 +1,7 @@
 // Plays one game, a line at a time, on standard input and output.
 import cli
 import io
-import ./game { Game }
+import ./game { start }
 
 // Pledges for the Bridge, a game of conditional promises among five mountain villages.
 data Options {
@@ -11,8 +11,9 @@ data Options {
 Options is cli.Cli { seed as "--seed N" }
 
 fn play(seed: u64) {
-  var game = Game(seed), input = io.stdin()
-  Console.print("PLEDGES FOR THE BRIDGE (seed {seed})\n\n{game.opening()}")
+  (dealt, opening) = start(seed)
+  var game = dealt, input = io.stdin()
+  Console.print("PLEDGES FOR THE BRIDGE (seed {seed})\n\n{opening}")
   while not game.is_over {
     Console.print(game.prompt())
     reply = match input.read_line() {

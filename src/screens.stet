@@ -1,13 +1,31 @@
 // The text that's shown during the talks. It's made from what's public and the player's own needs.
 import ./council { Council, rounds }
+import ./promises { Promise }
 import ./settlement { Settlement }
 import ./valley { Bridge, Needs, Village, stock }
 import ./wording
 
+pub fn round_title(council: Council) -> Text {
+  last = if council.round == rounds { ", the last" } else { "" }
+  "=== Round {council.round} of {rounds}{last} ==="
+}
+
+pub fn prompt(council: Council, player: Village) -> Text {
+  seat = council.speakers.find(player) else panic("every village has a turn")
+  later = council.speakers[seat + 1..]
+  turn = if council.round == rounds { "Your last turn" } else { "Your turn" }
+  order = match later.size {
+    0 => "Nobody speaks after you"
+    1 => "{wording.names(later)} speaks after you"
+    else => "{wording.names(later)} speak after you"
+  }
+
+  "{turn}. {order}. Give, withdraw or done?"
+}
+
 pub fn board(council: Council, player: Village, needs: Needs) -> Text {
   outcome = council.settlement()
-  last = if council.round == rounds { ", the last" } else { "" }
-  var lines: List<Text> = ["=== Round {council.round} of {rounds}{last} ===", ""]
+  var lines = List<Text>()
   for bridge in Bridge.all {
     lines.push(heading(outcome, bridge, needs))
     lines.append(promise_rows(outcome, bridge, player))
@@ -52,6 +70,28 @@ pub fn standing(outcome: Settlement, player: Village, needs: Needs) -> Text {
   score =
     "{outcome.trade(needs)} trade - {outcome.owed(player)} labor = {outcome.score(player, needs)}"
   "You've promised {promised} of your {stock} ropes. As things stand: {score}."
+}
+
+// Tells how a computer village changed its promises.
+pub fn move(before: Settlement, after: Settlement, mover: Village) -> Text {
+  changes = Bridge.all.filter_map(bridge => {
+    change(before.promise(mover, bridge), after.promise(mover, bridge), bridge)
+  })
+
+  if changes.is_empty() {
+    "{mover.title} stands firm."
+  } else {
+    "{mover.title} {wording.listed(changes)}."
+  }
+}
+
+fn change(before: Promise?, after: Promise?, bridge: Bridge) -> Text? {
+  if before == after { return none }
+  now = after else return "withdraws from {bridge.title}"
+  was = before else return "offers {now.ropes} to {bridge.title}"
+  if now.ropes > was.ropes { return "raises {bridge.title} to {now.ropes}" }
+  if now.ropes < was.ropes { return "cuts {bridge.title} to {now.ropes}" }
+  "rewords {bridge.title}"
 }
 
 // Tells what one village's move did to the bridges and to everyone else's promises.

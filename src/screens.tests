@@ -8,8 +8,6 @@ const chain: [(Village, Str); 3] = [
 
 test "the board shows each bridge, its promises and the player's standing" {
   expect board(council_of(chain), :eshi, [1, 2, 3, 4]) == """
-    === Round 1 of 6 ===
-
     Salt bridge, worth 1 to you
       |------------------- | 0 of 20 called in, 19 offered
       waiting  Belu    9 if Chaska gives 10
@@ -37,4 +35,12 @@ test "the ripples of one rope are told, both ways" {
   expect ripples(with_one, without, :anqa)
     == ["  * Salt: That unravels Belu and Chaska. It falls short!"]
   expect ripples(without, without, :anqa).is_empty()
+}
+
+test "a neighbor's move is told bridge by bridge" {
+  before = council_of([(:belu, "give 3 salt"), (:belu, "give 3 wool"), (:belu, "give 3 tin")])
+  after = council_of([(:belu, "give 4 salt"), (:belu, "give 2 wool"), (:belu, "give 1 maize")])
+  expect move(before.settlement(), after.settlement(), :belu)
+    == "Belu raises Salt to 4, cuts Wool to 2, offers 1 to Maize and withdraws from Tin."
+  expect move(before.settlement(), before.settlement(), :belu) == "Belu stands firm."
 }

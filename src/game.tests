@@ -1,0 +1,136 @@
+import ./bargains
+import ./settlement { winners }
+import ./valley { Bridge, Gift }
+
+// Ways to play for the player's village.
+type Style = idle | generous | steady | careful
+
+fn Game.type_line(edit self, line: Str) { _ = @answer(line) }
+
+// Promises a share of each bridge's worth, in percent, for as long as the rope lasts.
+fn Game.bid(edit self, share: Int, covered: [Bridge]) {
+  needs = @needs[Int(player)]
+  for bridge in Bridge.all.sorted_by(bridge => -Int(needs[Int(bridge)])) {
+    if covered.has(bridge) or @council.board.promise(player, bridge) is not none { continue }
+    ropes = min(Int(needs[Int(bridge)]) * share / 100, @council.board.free_for(player, bridge))
+    @type_line("give {ropes} to {bridge.name} if others give the rest")
+  }
+}
+
+fn Game.take_turn(edit self, style: Style) {
+  for bridge in Bridge.all { @type_line("withdraw {bridge.name}") }
+  match style {
+    :idle => {}
+    :generous => @bid(95, [])
+    :steady => @bid(50, [])
+    :careful => {
+      // It bids low, and on its last turn closes each gap that leaves it a profit.
+      if @council.round < rounds {
+        @bid(35, [])
+      } else {
+        var prices = [0; 4]
+        for i, need in @needs[Int(player)] { prices[i] = Int(need) * 70 / 100 }
+        bargain = bargains.best(@council, player, prices)
+        for bridge in Bridge.all {
+          @type_line("give {bargain.gifts[Int(bridge)]} to {bridge.name} if others give the rest")
+        }
+
+        @bid(50, bargain.bought)
+      }
+    }
+  }
+
+  @type_line("done")
+}
+
+fn played(seed: u64, style: Style) -> Game {
+  var game = start(seed).0
+  while not game.is_over { game.take_turn(style) }
+  game
+}
+
+fn Game.scores(self) -> [Int; 5] {
+  var scores = [0; 5]
+  for village in Village.all {
+    scores[Int(village)] = @council.settlement().score(village, @needs[Int(village)])
+  }
+
+  scores
+}
+
+type Record {
+  wins: [Int; 5] = [0; 5],
+  bridges: Int = 0,
+  barren: Int = 0,
+  points: [Int; 5] = [0; 5],
+}
+
+fn record_of(style: Style, games: u64) -> Record {
+  var record = Record {}
+  for seed in 0..games {
+    game = played(seed, style)
+    built = game.council.settlement().built().size
+    record.bridges += built
+    if built == 0 {
+      record.barren += 1
+      continue
+    }
+
+    for village in winners(game.scores()) { record.wins[Int(village)] += 1 }
+    for i, score in game.scores() { record.points[i] += score }
+  }
+
+  record
+}
+
+test "computer villages build bridges, more of them with the player's help" {
+  alone = record_of(:idle, 40)
+  expect alone.bridges >= 30
+  expect record_of(:steady, 40).bridges > alone.bridges
+}
+
+// A term that names one neighbor, or else all of them.
+type Ask { neighbor: Village?, ropes: Gift, bridge: Bridge? }
+type Move = give(Gift, Bridge, Ask?) | withdraw(Bridge) | done
+
+fn Move.line(self) -> Text {
+  match self {
+    :give(ropes, bridge, none) => "give {ropes} to {bridge.name}"
+    :give(ropes, bridge, some(ask)) => {
+      place = if ask.bridge is some(other) { "to {other.name}" } else { "in all" }
+      "give {ropes} to {bridge.name} if {ask.neighbor?.name else "others"} give {ask.ropes} {place}"
+    }
+    :withdraw(bridge) => "withdraw {bridge.name}"
+    :done => "done"
+  }
+}
+
+test "whatever the player does, its promises are left alone and no rival makes a loss" (
+  seed: u64,
+  moves: List<Move>,
+) {
+  var game = start(seed).0
+  for move in moves + List.filled(rounds, Move.done) {
+    if game.is_over { break }
+    mine = game.council.board.promises.filter(promise => promise.giver == player)
+    game.type_line(move.line())
+    if move is :done {
+      expect game.council.board.promises.filter(promise => promise.giver == player) == mine
+    }
+  }
+
+  expect game.is_over
+  expect player.neighbors().all(village => game.scores()[Int(village)] >= 0)
+}
+
+test "until the ending, the rivals' needs show only through their own moves" (seed: u64) {
+  var game = start(seed).0, twin = start(seed).0
+  for village in player.neighbors() { twin.needs[Int(village)] = [99; 4] }
+  for round in 1..=rounds {
+    for line in ["give 4 to salt", "board", "withdraw salt", "help"] {
+      expect game.answer(line) == twin.answer(line)
+    }
+
+    expect (game.answer("done") == twin.answer("done")) == (round < rounds)
+  }
+}
