@@ -7,52 +7,63 @@ import ./valley { Bridge, Gift, Village, stock }
 // Ropes for each bridge, in the order of Bridge's cases.
 pub type Ropes = [Int; 4]
 
-// Giving `gifts` gets the bridges in `bought` built. It's a package if one of them is only built
-// for the sake of a gift to another bridge, so that the gifts have to stand or fall together.
+// Giving `gifts` gets the bridges in `bought` built. It's a package if some gift is only worth
+// making for the sake of another bridge, so that the gifts have to stand or fall together.
 pub data Bargain { gifts: Ropes = [0; 4], bought: List<Bridge> = [], is_package: Bool = false }
 
-// Takes each bridge that can be had for its price or less, starting with the highest price.
+// Returns the bargain that costs the least beside the prices of the bridges that it buys. It tries
+// whole sets of bridges, since conditions can make two of them affordable only together.
 pub fn best(council: Council, village: Village, prices: Ropes) -> Bargain {
-  var bargain = Bargain {}
-  for bridge in Bridge.all.sorted_by(bridge => -prices[Int(bridge)]) {
-    budget = min(prices[Int(bridge)], stock - bargain.gifts.sum())
-    if cheapest(council, village, bargain, bridge, budget) is some(wider) { bargain = wider }
+  var chosen = Bargain {}, saving = 0
+  for bought in bridge_sets() {
+    worth = bought.sum(bridge => prices[Int(bridge)])
+    gifts = cheapest(council, village, bought, min(worth - saving, stock)) else continue
+    is_package = Bridge.all.any(bridge => {
+      gifts[Int(bridge)] > if bought.has(bridge) { prices[Int(bridge)] } else { 0 }
+    })
+
+    chosen = Bargain { gifts, bought, is_package }
+    saving = worth - gifts.sum()
   }
 
-  bargain
+  chosen
 }
 
-// Adds a bridge to a bargain, for as few more ropes as will do. Some of them may go to one other
-// bridge, if a neighbor's condition asks for that.
-fn cheapest(
-  council: Council,
-  village: Village,
-  bargain: Bargain,
-  bridge: Bridge,
-  budget: Int,
-) -> Bargain? {
-  offered = outcome_of(council, village, bargain.gifts).offered(bridge)
-  gap = max(council.costs[Int(bridge)] - offered, 0)
-  for total in gap..=budget {
-    for aside in 0..=(total - gap) {
-      for other in Bridge.all {
-        if (other == bridge) != (aside == 0) { continue }
-        var gifts = bargain.gifts
-        gifts[Int(bridge)] += total - aside
-        gifts[Int(other)] += aside
-        if outcome_of(council, village, gifts).is_built(bridge) {
-          is_package = bargain.is_package or aside > 0
-          return Bargain { gifts, bought: bargain.bought + [bridge], is_package }
-        }
-      }
+// Every set of one or more bridges. The larger sets come later, so that they win a tie.
+fn bridge_sets() -> List<List<Bridge>> {
+  var sets = List<List<Bridge>>()
+  for bits in 1..(1 << Bridge.all.size) {
+    sets.push(Bridge.all.filter(bridge => ((bits >> Int(bridge)) & 1) == 1))
+  }
+
+  sets.sorted_by(set => set.size)
+}
+
+// Finds gifts within the budget that get all of these bridges built. It fills their gaps, and then
+// adds as few ropes as it can to one bridge, in case a neighbor's condition asks for more.
+fn cheapest(council: Council, village: Village, bridges: [Bridge], budget: Int) -> Ropes? {
+  var gaps: Ropes = [0; 4]
+  for bridge in bridges { gaps[Int(bridge)] = gap(council, village, bridge) }
+  for extra in 0..=(budget - gaps.sum()) {
+    for favored in Bridge.all {
+      var gifts = gaps
+      gifts[Int(favored)] += extra
+      outcome = outcome_of(council, village, gifts)
+      if bridges.all(bridge => outcome.is_built(bridge)) { return gifts }
     }
   }
 
   none
 }
 
+// How many ropes a bridge would lack if all that the village's neighbors offer were called in.
+pub fn gap(council: Council, village: Village, bridge: Bridge) -> Int {
+  offered = village.neighbors().sum(neighbor => council.board.ropes(neighbor, bridge))
+  max(council.costs[Int(bridge)] - offered, 0)
+}
+
 // What would happen if the village made these gifts, with no conditions, in place of its promises.
-fn outcome_of(council: Council, village: Village, gifts: Ropes) -> Settlement {
+pub fn outcome_of(council: Council, village: Village, gifts: Ropes) -> Settlement {
   var promises = List<Promise>(), imagined = council
   for bridge in Bridge.all {
     ropes = gifts[Int(bridge)]

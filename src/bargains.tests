@@ -23,3 +23,12 @@ test "a village that's short of rope takes the bridge that it wants more" {
   council = council_of([(:belu, "give 10 to salt"), (:dorma, "give 12 to wool")])
   expect best(council, :eshi, [11, 12, 0, 0]) == Bargain { gifts: [0, 10, 0, 0], bought: [:wool] }
 }
+
+test "a village finds two bridges that are only affordable together" {
+  council = council_of([
+    (:belu, "give 16 to salt if eshi gives 10 in all"),
+    (:dorma, "give 16 to wool if eshi gives 10 in all"),
+  ])
+  expect best(council, :eshi, [6, 6, 0, 0])
+    == Bargain { gifts: [4, 6, 0, 0], bought: [:salt, :wool] }
+}

@@ -26,6 +26,13 @@ pub fn Board.promise(self, giver: Village, bridge: Bridge) -> Promise? {
   @promises.first_where(promise => promise.is_for(giver, bridge))
 }
 
+// The ropes that a village has promised to a bridge, which is 0 if it has no promise there.
+pub fn Board.ropes(self, giver: Village, bridge: Bridge) -> Int {
+  @promise(giver, bridge)?.ropes else 0
+}
+
+pub fn Board.total(self, giver: Village) -> Int { Bridge.all.sum(bridge => @ropes(giver, bridge)) }
+
 // The ropes that a village hasn't promised to the other bridges.
 pub fn Board.free_for(self, giver: Village, bridge: Bridge) -> Int {
   claim result == stock - total_promised(apart_from(@promises, giver, bridge), giver)

@@ -1,10 +1,11 @@
 // The last screen, which is the only one that shows every village's needs.
 import unicode
+import ./rivals { Rival }
 import ./settlement { Settlement, winners }
 import ./valley { Bridge, Needs, Village }
 import ./wording
 
-pub fn screen(outcome: Settlement, player: Village, needs: [Needs; 5]) -> Text {
+pub fn screen(outcome: Settlement, player: Village, needs: [Needs; 5], rivals: [Rival]) -> Text {
   var scores = [0; 5]
   for village in Village.all {
     scores[Int(village)] = outcome.score(village, needs[Int(village)])
@@ -17,6 +18,8 @@ pub fn screen(outcome: Settlement, player: Village, needs: [Needs; 5]) -> Text {
 
     What each bridge was worth to each village, and (the ropes it gave):
     {score_table(outcome, needs, scores)}
+    {rivals.map(rival => "{rival.village.title} {rival.temper.habit}.").join("\n")}
+
     {verdict(winners(scores), player)}
     """
 }

@@ -4,7 +4,7 @@ import ./commands
 import ./council { Council, rounds }
 import ./deal { deal }
 import ./ending
-import ./rivals { Rival }
+import ./rivals { Rival, Temper }
 import ./screens
 import ./settlement { Settlement }
 import ./valley { Needs, Village, stock }
@@ -52,8 +52,12 @@ pub fn start(seed: u64) -> (Game, Text) {
   dealt = deal(edit rng)
   var council = Council { costs: dealt.costs }
   rng.shuffle(edit council.speakers)
-  rivals = player.neighbors()
-    .map(village => Rival(village, dealt.needs[Int(village)], random.stream(seed, Int(village))))
+  var tempers = Temper.all, rivals = List<Rival>()
+  rng.shuffle(edit tempers)
+  for i, village in player.neighbors() {
+    rivals.push(Rival(village, tempers[i], dealt.needs[Int(village)], random.stream(seed, i)))
+  }
+
   var game = Game { council, needs: dealt.needs, rivals }
   opening = "{rules}\n\n{usage}\n\n{screens.round_title(game.council)}\n\n{game.play_rivals()}"
   (game, opening)
@@ -122,7 +126,7 @@ fn Game.play_rivals(edit self) -> Text {
 
     if @council.round == rounds {
       @is_over = true
-      paragraphs.push(ending.screen(@council.settlement(), player, @needs))
+      paragraphs.push(ending.screen(@council.settlement(), player, @needs, @rivals))
       break
     }
 

@@ -3,7 +3,7 @@ import ./settlement { winners }
 import ./valley { Bridge, Gift }
 
 // Ways to play for the player's village.
-type Style = idle | generous | steady | careful
+type Style = idle | bluffing | generous | steady | careful
 
 fn Game.type_line(edit self, line: Str) { _ = @answer(line) }
 
@@ -21,6 +21,7 @@ fn Game.take_turn(edit self, style: Style) {
   for bridge in Bridge.all { @type_line("withdraw {bridge.name}") }
   match style {
     :idle => {}
+    :bluffing => @type_line("give 16 to salt if others give 64")
     :generous => @bid(95, [])
     :steady => @bid(50, [])
     :careful => {
@@ -58,12 +59,8 @@ fn Game.scores(self) -> [Int; 5] {
   scores
 }
 
-type Record {
-  wins: [Int; 5] = [0; 5],
-  bridges: Int = 0,
-  barren: Int = 0,
-  points: [Int; 5] = [0; 5],
-}
+// A game in which nothing is built doesn't count as a win.
+type Record { wins: Int = 0, bridges: Int = 0 }
 
 fn record_of(style: Style, games: u64) -> Record {
   var record = Record {}
@@ -71,21 +68,25 @@ fn record_of(style: Style, games: u64) -> Record {
     game = played(seed, style)
     built = game.council.settlement().built().size
     record.bridges += built
-    if built == 0 {
-      record.barren += 1
-      continue
-    }
-
-    for village in winners(game.scores()) { record.wins[Int(village)] += 1 }
-    for i, score in game.scores() { record.points[i] += score }
+    if built > 0 and winners(game.scores()).has(player) { record.wins += 1 }
   }
 
   record
 }
 
+test "careful play beats doing nothing, empty promises and paying too much" {
+  set_time_limit(120s)
+  careful = record_of(:careful, 60)
+  expect 18 <= careful.wins <= 36
+  expect careful.bridges >= 2 * 60
+  for style in [Style.idle, :bluffing, :generous] {
+    expect 2 * record_of(style, 60).wins < careful.wins
+  }
+}
+
 test "computer villages build bridges, more of them with the player's help" {
   alone = record_of(:idle, 40)
-  expect alone.bridges >= 30
+  expect alone.bridges >= 15
   expect record_of(:steady, 40).bridges > alone.bridges
 }
 

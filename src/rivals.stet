@@ -5,14 +5,24 @@ import ./council { Council, Round, rounds }
 import ./promises { Promise, Term }
 import ./valley { Bridge, Demand, Gift, Needs, Village, stock }
 
-// The share of a bridge's worth that a village will pay, in percent, in the first and last rounds.
-const opening_share = 35
-const closing_share = 75
+// `opening` and `closing` are the share of a bridge's worth that a village will pay in the first
+// and last rounds. `shaving` is how often it tries a rope less. All three are in percent.
+pub table Temper | opening: Int | closing: Int | shaving: Int | habit: Str {
+  eager          | 50           | 85           | 20           | "offered early, and counted on two neighbors"
+  miserly        | 25           | 70           | 80           | "kept testing how little it could give"
+  proud          | 40           | 80           | 30           | "wouldn't carry a village that gave too little"
+  shrewd         | 40           | 75           | 40           | "traded its help for the bridge that it wanted most"
+}
 
-pub type Rival { pub readonly village: Village, needs: Needs, rng: Rng }
+pub type Rival {
+  pub readonly village: Village,
+  pub readonly temper: Temper,
+  needs: Needs,
+  rng: Rng,
+}
 
-pub fn Rival.new(village: Village, needs: Needs, take rng: Rng) -> Rival {
-  Rival { village, needs, rng }
+pub fn Rival.new(village: Village, temper: Temper, needs: Needs, take rng: Rng) -> Rival {
+  Rival { village, temper, needs, rng }
 }
 
 // Returns all the promises that the village wants on the board after its turn.
@@ -26,17 +36,90 @@ pub fn Rival.speak(edit self, council: Council) -> List<Promise> {
     is_tied = bargain.is_package and bargain.gifts[Int(bridge)] > 0
     awaited: List<Bridge> = if is_tied { bargain.bought } else { [bridge] }
     terms = awaited.map(it => the_rest(council, @village, it, gifts))
-    Promise { giver: @village, bridge, ropes, terms }
+    @with_demands(council, Promise { giver: @village, bridge, ropes, terms }, bargain)
   })
+}
+
+// Changes a promise's plain, safe condition to suit the village's temper.
+fn Rival.with_demands(self, council: Council, take promise: Promise, bargain: Bargain) -> Promise {
+  is_last = council.round == rounds
+  match @temper {
+    :eager => if not is_last and counting_on_two(council, promise, bargain) is some(term) {
+      promise.terms = [term]
+    }
+    :miserly => {}
+    :proud => {
+      demand = if is_last {
+        standing_demand(council, @village)
+      } else {
+        fair_share(council, @village, bargain)
+      }
+
+      if demand is some(term) { promise.terms.push(term) }
+    }
+    :shrewd => {
+      favorite = Bridge.all.max_by(bridge => @needs[Int(bridge)]) else panic("there are bridges")
+      is_wanting = promise.bridge != favorite and bargain.bought.is_empty()
+      if is_wanting and not is_last and favor(council, promise, favorite) is some(term) {
+        promise.terms.push(term)
+      }
+    }
+  }
+
+  promise
+}
+
+// Asks the two neighbors who offer most to a bridge to keep it up, or for a rope more if it's
+// short.
+fn counting_on_two(council: Council, promise: Promise, bargain: Bargain) -> Term? {
+  ranked = promise.giver.neighbors().sorted_by(it => -council.board.ropes(it, promise.bridge))
+  pair = Village.all.filter(village => ranked[..2].has(village))
+  offered = pair.sum(village => council.board.ropes(village, promise.bridge))
+  nudge = if bargain.bought.has(promise.bridge) { 0 } else { 1 }
+  ropes = try Demand.of(offered + nudge)
+  Term { neighbors: pair, ropes, bridge: promise.bridge }
+}
+
+// Asks the neighbor who gives least in all for half of what the rest give on average. Once there's
+// a bargain, only the rope that it would call in counts, so empty promises don't help.
+fn fair_share(council: Council, village: Village, bargain: Bargain) -> Term? {
+  outcome = bargains.outcome_of(council, village, bargain.gifts)
+  given = Village.all.map(it => if bargain.bought.is_empty() {
+    council.board.total(it)
+  } else {
+    outcome.owed(it)
+  })
+
+  stingiest = try village.neighbors().min_by(it => given[Int(it)])
+  average = stingiest.neighbors().sum(it => given[Int(it)]) / 4
+  ropes = try Demand.of(average / 2)
+  Term { neighbors: [stingiest], ropes, bridge: none }
+}
+
+// The fair share that the village has already asked for, if any. It makes no new demand in the last
+// round, when a neighbor may have no turn left in which to meet it.
+fn standing_demand(council: Council, village: Village) -> Term? {
+  promise = try council.board.promises.first_where(it => it.giver == village)
+  promise.terms.first_where(term => term.bridge is none)
+}
+
+// Asks the keenest supporter of the promise's bridge for one more rope to the favorite.
+fn favor(council: Council, promise: Promise, favorite: Bridge) -> Term? {
+  keenest = try promise.giver.neighbors().max_by(it => council.board.ropes(it, promise.bridge))
+  if council.board.ropes(keenest, promise.bridge) == 0 { return none }
+  ropes = Demand(council.board.ropes(keenest, favorite) + 1)
+  Term { neighbors: [keenest], ropes, bridge: favorite }
 }
 
 // The most that the village will pay for a bridge in this round.
 fn Rival.price(edit self, bridge: Bridge, round: Round) -> Int {
-  share = opening_share + (closing_share - opening_share) * (round - 1) / (rounds - 1)
+  // It gives most ground early, which leaves the later rounds for testing the others.
+  left = rounds - round
+  share = @temper.closing - (@temper.closing - @temper.opening) * left.pow(3) / (rounds - 1).pow(3)
 
   // Rounding at random, and capping the early offers, both keep the true need from showing.
   price = (Int(@needs[Int(bridge)]) * share + @rng.below(100)) / 100
-  min(price, 2 * round + @rng.below(3))
+  min(price, 4 * round + @rng.below(2))
 }
 
 // Adds bids for the bridges that the bargain leaves out, and tries shaving a rope off the rest.
@@ -49,8 +132,12 @@ fn Rival.offers(edit self, council: Council, bargain: Bargain, prices: Ropes) ->
 
   // If nobody makes up the difference, there's still a turn in which to put the rope back.
   if council.round < rounds {
-    for bridge in bargain.bought {
-      if gifts[Int(bridge)] > 0 and @rng.chance(0.4) { gifts[Int(bridge)] -= 1 }
+    for bridge in council.settlement().built() {
+      if bargain.bought.has(bridge)
+          and gifts[Int(bridge)] > 0
+          and @rng.below(100) < @temper.shaving {
+        gifts[Int(bridge)] -= 1
+      }
     }
   }
 
@@ -59,10 +146,7 @@ fn Rival.offers(edit self, council: Council, bargain: Bargain, prices: Ropes) ->
 
 // Ranks a bid by what the bridge is worth, less how far it would still be from being supplied.
 fn Rival.prospect(self, council: Council, bridge: Bridge, prices: Ropes) -> Int {
-  offered = council.board.promises
-    .filter(promise => promise.bridge == bridge and promise.giver != @village)
-    .sum(promise => promise.ropes)
-  Int(@needs[Int(bridge)]) - (council.costs[Int(bridge)] - offered - prices[Int(bridge)])
+  Int(@needs[Int(bridge)]) - (bargains.gap(council, @village, bridge) - prices[Int(bridge)])
 }
 
 // The term that's met just when the bridge is built.
