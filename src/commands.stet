@@ -3,7 +3,7 @@ import printf
 import ./promises { Promise, Term }
 import ./valley { Bridge, Costs, Demand, Gift, Village, neighbors_stock, stock }
 
-pub type Command = give(Promise) | withdraw(Bridge) | board | done | help | quit
+pub type Command = give(Promise) | withdraw(Bridge) | why(Bridge) | board | done | help | quit
 
 // The message is a whole sentence, for the player.
 pub data Misread { message: Text }
@@ -16,6 +16,7 @@ pub fn parse(line: Str, player: Village, costs: Costs) -> Command? {
   command: Command = match verb {
     "give" => :give(words.promise(player, costs))
     "withdraw" => :withdraw(words.bridge())
+    "why" => :why(words.bridge())
     "board" => :board
     "done" => :done
     "help" | "?" => :help

@@ -35,6 +35,7 @@ test "a condition can have several terms, about other bridges or all of them" {
 test "the simple commands" {
   expect terms_of("give 16 to tin").is_empty()
   expect read_line("withdraw maize") == :withdraw(:maize)
+  expect read_line("why tin") == :why(:tin)
   expect read_line("DONE") == :done
   expect read_line("  ") is none
 }

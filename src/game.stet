@@ -4,6 +4,7 @@ import ./commands
 import ./council { Council, rounds }
 import ./deal { deal }
 import ./ending
+import ./reasons
 import ./rivals { Rival, Temper }
 import ./screens
 import ./settlement { Settlement }
@@ -31,6 +32,7 @@ const usage = """
   give 2 to tin if eshi gives 5 to wool        trade one bridge for another
   give 2 to tin if eshi gives 9 in all         count rope for any bridge
   withdraw salt                                take a promise back
+  why salt                                     see why its promises are waiting
   done                                         end your turn
   board, help, quit
 
@@ -84,6 +86,7 @@ pub fn Game.answer(edit self, line: Str) -> Text? {
       @council.board.withdraw(player, bridge)
       @aftermath(before)
     }
+    :why(bridge) => reasons.explain(before, bridge)
     :board => @board_screen()
     :done => {
       @seat += 1

@@ -128,7 +128,7 @@ test "until the ending, the rivals' needs show only through their own moves" (se
   var game = start(seed).0, twin = start(seed).0
   for village in player.neighbors() { twin.needs[Int(village)] = [99; 4] }
   for round in 1..=rounds {
-    for line in ["give 4 to salt", "board", "withdraw salt", "help"] {
+    for line in ["give 4 to salt", "board", "why salt", "withdraw salt", "help"] {
       expect game.answer(line) == twin.answer(line)
     }
 
