@@ -37,7 +37,8 @@ const usage = """
   board, help, quit
 
   Join conditions with "and". A new promise for a bridge replaces your old one,
-  and you can try as many as you like before you type done.
+  and you can try as many as you like before you type done. On each bridge's
+  span, = is rope that would be called in now, and - is rope that's waiting.
   """
 
 pub type Game {
@@ -61,11 +62,12 @@ pub fn start(seed: u64) -> (Game, Text) {
   }
 
   var game = Game { council, needs: dealt.needs, rivals }
-  opening = "{rules}\n\n{usage}\n\n{screens.round_title(game.council)}\n\n{game.play_rivals()}"
+  opening =
+    "{rules}\n\n{usage}\n\n{screens.round_title(game.council, player)}\n\n{game.play_rivals()}"
   (game, opening)
 }
 
-pub fn Game.prompt(self) -> Text { screens.prompt(@council, player) }
+pub fn Game.prompt(self) -> Text { screens.prompt(@council) }
 
 // Returns none for a blank line.
 pub fn Game.answer(edit self, line: Str) -> Text? {
@@ -79,7 +81,7 @@ pub fn Game.answer(edit self, line: Str) -> Text? {
         return "You have only {e.free.with_noun("rope")} free. Lower or withdraw another promise."
       }
 
-      @aftermath(before)
+      "{screens.receipt(@council.settlement(), promise)}\n{@aftermath(before)}"
     }
     :withdraw(bridge) => {
       if before.promise(player, bridge) is none { return "You have no promise for {bridge.title}." }
@@ -135,7 +137,7 @@ fn Game.play_rivals(edit self) -> Text {
 
     @council.round += 1
     @seat = 0
-    paragraphs.push(screens.round_title(@council))
+    paragraphs.push(screens.round_title(@council, player))
   }
 
   paragraphs.join("\n\n")

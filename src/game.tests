@@ -135,3 +135,15 @@ test "until the ending, the rivals' needs show only through their own moves" (se
     expect (game.answer("done") == twin.answer("done")) == (round < rounds)
   }
 }
+
+test "a game fits in 80 columns" (seed: u64) {
+  (dealt, opening) = start(seed)
+  var game = dealt, shown = opening
+  while not game.is_over {
+    for line in ["give 5 to salt if others give the rest", "why tin", "done"] {
+      shown += "\n{game.answer(line) else ""}"
+    }
+  }
+
+  expect shown.lines().filter(line => line.size > 80).is_empty()
+}

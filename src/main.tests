@@ -18,9 +18,10 @@ test "a game ends after six rounds, and its seed repeats it" with scenarios {
 test "each line is answered as it's typed" with scenarios {
   with_tool(() => {
     game = start_command("")
-    expect becomes_true(1s, () => game.stdout().ends_with("Give, withdraw or done?\n"))
+    expect becomes_true(1s, () => game.stdout().ends_with("board or done?\n"))
     game.type_text("give 12 to tin\ngive 5 to wool\nwithdraw wool\n")
     expect becomes_true(1s, () => game.stdout().contains("You have no promise for Wool."))
+    expect game.stdout().contains("Your promise of 12 to Tin would be called in.")
     expect game.stdout().contains("0 trade - 12 labor = -12")
     expect game.stdout().contains("You have only 4 ropes free.")
     game.type_text("quit\n")

@@ -13,7 +13,7 @@ pub fn explain(outcome: Settlement, bridge: Bridge) -> Text {
 
     for j, reason in wave {
       label = if j == 0 { "{i + 1}." } else { "" }
-      lines.push("  {label.pad_end(2)} {reason}")
+      lines.push(wording.wrapped("  {label.pad_end(2)} ", reason))
     }
   }
 

@@ -5,22 +5,15 @@ import ./settlement { Settlement }
 import ./valley { Bridge, Needs, Village, stock }
 import ./wording
 
-pub fn round_title(council: Council) -> Text {
+pub fn round_title(council: Council, player: Village) -> Text {
   last = if council.round == rounds { ", the last" } else { "" }
-  "=== Round {council.round} of {rounds}{last} ==="
+  order = council.speakers.map(it => if it == player { "you" } else { "{it.title}" }).join(", ")
+  "=== Round {council.round} of {rounds}{last} ===  Turns: {order}"
 }
 
-pub fn prompt(council: Council, player: Village) -> Text {
-  seat = council.speakers.find(player) else panic("every village has a turn")
-  later = council.speakers[seat + 1..]
-  turn = if council.round == rounds { "Your last turn" } else { "Your turn" }
-  order = match later.size {
-    0 => "Nobody speaks after you"
-    1 => "{wording.names(later)} speaks after you"
-    else => "{wording.names(later)} speak after you"
-  }
-
-  "{turn}. {order}. Give, withdraw or done?"
+pub fn prompt(council: Council) -> Text {
+  turn = if council.round == rounds { "Your LAST turn" } else { "Your turn" }
+  "{turn}: give, withdraw, why, board or done?"
 }
 
 pub fn board(council: Council, player: Village, needs: Needs) -> Text {
@@ -59,10 +52,31 @@ fn promise_rows(outcome: Settlement, bridge: Bridge, player: Village) -> List<Te
     state = if outcome.is_called(village, bridge) { "called " } else { "waiting" }
     name = if village == player { "You" } else { village.title }
     ropes = "{promise.ropes}".pad_start(2)
-    rows.push("  {state}  {name.pad_end(6)} {ropes} {wording.condition(promise)}")
+    start = "  {state}  {name.pad_end(6)} {ropes} "
+    row = start + wording.condition(promise)
+
+    // A long condition gets a line for each of its terms.
+    rows.push(
+      if row.size <= wording.width {
+        row
+      } else {
+        start + wording.condition(promise, gap: "\n" + " ".repeat(start.size))
+      }
+    )
   }
 
   rows
+}
+
+// Tells the player what became of the promise that was just posted.
+pub fn receipt(outcome: Settlement, promise: Promise) -> Text {
+  state = if outcome.is_called(promise.giver, promise.bridge) {
+    "would be called in"
+  } else {
+    "is waiting"
+  }
+
+  "Your promise of {promise.ropes} to {promise.bridge.title} {state}."
 }
 
 pub fn standing(outcome: Settlement, player: Village, needs: Needs) -> Text {
@@ -72,26 +86,36 @@ pub fn standing(outcome: Settlement, player: Village, needs: Needs) -> Text {
   "You've promised {promised} of your {stock} ropes. As things stand: {score}."
 }
 
-// Tells how a computer village changed its promises.
-pub fn move(before: Settlement, after: Settlement, mover: Village) -> Text {
-  changes = Bridge.all.filter_map(bridge => {
-    change(before.promise(mover, bridge), after.promise(mover, bridge), bridge)
-  })
-
-  if changes.is_empty() {
-    "{mover.title} stands firm."
-  } else {
-    "{mover.title} {wording.listed(changes)}."
-  }
+table Change | verb: Str {
+  offers     | "offers"
+  raises     | "raises"
+  cuts       | "cuts"
+  withdraws  | "withdraws from"
+  rewords    | "changes its terms for"
 }
 
-fn change(before: Promise?, after: Promise?, bridge: Bridge) -> Text? {
+// Tells how a computer village changed its promises.
+pub fn move(before: Settlement, after: Settlement, mover: Village) -> Text {
+  clauses = Change.all.filter_map(kind => {
+    items = Bridge.all.filter_map(bridge => {
+      (found, item) =
+        try change(before.promise(mover, bridge), after.promise(mover, bridge), bridge)
+      if found == kind { item } else { none }
+    })
+
+    if items.is_empty() { none } else { "{kind.verb} {wording.listed(items)}" }
+  })
+
+  if clauses.is_empty() { return "{mover.title} stands firm." }
+  wording.wrapped("", "{mover.title} {clauses.join("; ")}.")
+}
+
+fn change(before: Promise?, after: Promise?, bridge: Bridge) -> (Change, Text)? {
   if before == after { return none }
-  now = after else return "withdraws from {bridge.title}"
-  was = before else return "offers {now.ropes} to {bridge.title}"
-  if now.ropes > was.ropes { return "raises {bridge.title} to {now.ropes}" }
-  if now.ropes < was.ropes { return "cuts {bridge.title} to {now.ropes}" }
-  "rewords {bridge.title}"
+  now = after else return (:withdraws, "{bridge.title}")
+  was = before else return (:offers, "{now.ropes} to {bridge.title}")
+  if now.ropes == was.ropes { return (:rewords, "{bridge.title}") }
+  (if now.ropes > was.ropes { :raises } else { :cuts }, "{bridge.title} to {now.ropes}")
 }
 
 // Tells what one village's move did to the bridges and to everyone else's promises.
@@ -109,7 +133,9 @@ pub fn ripples(before: Settlement, after: Settlement, mover: Village) -> List<Te
       news.push(if after.is_built(bridge) { "It's supplied!" } else { "It falls short!" })
     }
 
-    if not news.is_empty() { lines.push("  * {bridge.title}: {news.join(" ")}") }
+    if not news.is_empty() {
+      lines.push(wording.wrapped("  * ", "{bridge.title}: {news.join(" ")}"))
+    }
   }
 
   lines

@@ -37,10 +37,12 @@ test "the ripples of one rope are told, both ways" {
   expect ripples(without, without, :anqa).is_empty()
 }
 
-test "a neighbor's move is told bridge by bridge" {
+test "a neighbor's move is told in one sentence" {
   before = council_of([(:belu, "give 3 salt"), (:belu, "give 3 wool"), (:belu, "give 3 tin")])
-  after = council_of([(:belu, "give 4 salt"), (:belu, "give 2 wool"), (:belu, "give 1 maize")])
+  after = council_of([(:belu, "give 4 salt"), (:belu, "give 5 wool"), (:belu, "give 1 maize")])
   expect move(before.settlement(), after.settlement(), :belu)
-    == "Belu raises Salt to 4, cuts Wool to 2, offers 1 to Maize and withdraws from Tin."
+    == "Belu offers 1 to Maize; raises Salt to 4 and Wool to 5; withdraws from Tin."
+  expect move(after.settlement(), before.settlement(), :belu)
+    == "Belu offers 3 to Tin; cuts Salt to 3 and Wool to 3; withdraws from Maize."
   expect move(before.settlement(), before.settlement(), :belu) == "Belu stands firm."
 }

@@ -1,6 +1,16 @@
-// Puts promises into words, in the form that the player types them.
+// Puts things into words. A condition is shown in the form that the player types it.
+import unicode/wrapping
 import ./promises { Promise, Term }
 import ./valley { Village }
+
+pub const width = 80
+
+// Puts a sentence after a label, and indents any further lines that it needs.
+pub fn wrapped(label: Str, sentence: Str) -> Text {
+  indent = label.size + 2
+  rows = wrapping.at_spaces(sentence, F64(width - indent), word => F64(word.size))
+  label + rows.join("\n" + " ".repeat(indent))
+}
 
 // Joins items as in "a, b and c".
 pub fn listed(items: [Text]) -> Text {
@@ -27,7 +37,8 @@ pub fn term(promise: Promise, wanted: Term) -> Text {
   "{who} {verb} {wanted.ropes}{place}"
 }
 
-pub fn condition(promise: Promise) -> Text {
+// `gap` goes before each "and" that joins two terms.
+pub fn condition(promise: Promise, gap: Str = " ") -> Text {
   if promise.terms.is_empty() { return "with no condition" }
-  "if {promise.terms.map(wanted => term(promise, wanted)).join(" and ")}"
+  "if {promise.terms.map(wanted => term(promise, wanted)).join("{gap}and ")}"
 }
