@@ -73,6 +73,7 @@ pub fn Board.revise(edit self, giver: Village, promises: [Promise]) {
   for promise in promises {
     invariant not_from(revised.promises, giver) == not_from(@promises, giver)
 
+    proof others_are_kept(revised.promises, promise)
     revised.post(promise)
   }
 
@@ -81,4 +82,9 @@ pub fn Board.revise(edit self, giver: Village, promises: [Promise]) {
 
 spec fn not_from(promises: [Promise], giver: Village) -> [Promise] {
   promises.filter(promise => promise.giver != giver)
+}
+
+proof fn others_are_kept(promises: [Promise], posted: Promise) {
+  claim not_from(apart_from(promises, posted.giver, posted.bridge) + [posted], posted.giver)
+    == not_from(promises, posted.giver)
 }
