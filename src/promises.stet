@@ -21,7 +21,7 @@ spec fn share(promise: Promise, asker: Village, term: Term) -> Int {
 }
 
 // What the chosen promises among the first `count` add toward a term.
-spec fn support(
+pub spec fn support(
   promises: [Promise],
   chosen: [Bool],
   asker: Village,

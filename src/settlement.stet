@@ -1,6 +1,6 @@
 // What comes of a board: who owes what, which bridges are built, and who wins.
 import ./board { Board, total_promised }
-import ./promises { Promise, call_in, holds_together, leaves_none_out }
+import ./promises { Promise, Term, call_in, holds_together, leaves_none_out, support }
 import ./valley { Bridge, Costs, Needs, Village, stock }
 
 // `called` says which of the promises are called in.
@@ -82,6 +82,36 @@ pub fn Settlement.built(self) -> List<Bridge> {
   claim every bridge: Bridge { result.has(bridge) == @is_built(bridge) }
 
   Bridge.all.filter(bridge => @is_built(bridge))
+}
+
+// A village that asks its neighbors for the rest of a bridge never pays for one that isn't built.
+pub proof fn asking_for_the_rest_is_safe(outcome: Settlement, at: Size, term: Term) {
+  require at < outcome.promises.size and outcome.promises[at].terms.has(term)
+
+  spec promise = outcome.promises[at]
+
+  require term.bridge == promise.bridge
+  require term.ropes + promise.ropes >= outcome.costs[Int(promise.bridge)]
+
+  claim if outcome.called[at] { outcome.is_built(promise.bridge) }
+
+  support_is_supplied(outcome, at, term, outcome.promises.size)
+}
+
+// A bridge gets all the rope that supports one of its promises, as well as that promise's own.
+proof fn support_is_supplied(outcome: Settlement, at: Size, term: Term, count: Int) {
+  require at < outcome.promises.size and 0 <= count <= outcome.promises.size
+
+  spec promise = outcome.promises[at]
+
+  require term.bridge == promise.bridge
+  decreases count
+
+  spec own = if at < count and outcome.called[at] { promise.ropes } else { 0 }
+  claim support(outcome.promises, outcome.called, promise.giver, term, count) + own
+    <= outcome.ropes_called(count, it => it.bridge == promise.bridge)
+
+  if count > 0 { support_is_supplied(outcome, at, term, count - 1) }
 }
 
 pub fn Settlement.trade(self, needs: Needs) -> Int {
