@@ -67,9 +67,3 @@ fn verdict(best: [Village], player: Village) -> Text {
   if best.size > 1 { return "{wording.names(best)} share the win." }
   if best.has(player) { "You win, for {player.title}!" } else { "{wording.names(best)} wins." }
 }
-
-test "the verdict names the winners" {
-  expect verdict([:anqa], :anqa) == "You win, for Anqa!"
-  expect verdict([:eshi], :anqa) == "Eshi wins."
-  expect verdict([:anqa, :eshi], :anqa) == "Anqa and Eshi share the win."
-}

@@ -14,5 +14,14 @@ expect_text 'You have only 0 ropes free.'
 expect_text "That isn't a command."
 expect_text 'The promises are called in'
 
+# A condition has no limit on its length, and the computer villages still answer it.
+{
+  awk 'BEGIN { printf "give 4 to salt if belu gives 1"
+               for (i = 0; i < 20000; i++) printf " and others give 1 in all"; print "" }'
+  six_rounds
+} | "$PROGRAM" --seed 1 > out
+expect_text 'Your promise of 4 to Salt'
+expect_text 'The promises are called in'
+
 "$PROGRAM" --help > out
 expect_text '--seed'
