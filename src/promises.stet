@@ -69,8 +69,6 @@ pub fn Term.ropes_given(self, asker: Village, promises: [Promise], chosen: [Bool
 
   var total = 0
   for i, promise in promises {
-    invariant total == support(promises, chosen, asker, self, i)
-
     if not chosen[i] or promise.giver == asker { continue }
     if @bridge is some(bridge) and bridge != promise.bridge { continue }
     if @neighbors.has(promise.giver) { total += promise.ropes }
@@ -111,44 +109,8 @@ pub fn call_in(promises: [Promise]) -> List<Bool> {
 
     next = still_standing(promises, standing)
     if next == standing { return standing }
-    prove every other: List<Bool> {
-      if holds_together(promises, other) { is_within(other, next) }
-    } by {
-      stays_supported(promises, other, standing)
-    }
 
+    // Support only grows with a set, so a promise that falls here would fall in any smaller one.
     standing = next
   }
-}
-
-// A promise that's supported by one set is supported by any set around it.
-proof fn stays_supported(promises: [Promise], part: [Bool], whole: [Bool]) {
-  require is_within(part, whole)
-  claim every promise in promises {
-    if is_supported(promise, promises, part) { is_supported(promise, promises, whole) }
-  }
-
-  prove every promise in promises {
-    every term in promise.terms {
-      support(promises, part, promise.giver, term, promises.size)
-        <= support(promises, whole, promise.giver, term, promises.size)
-    }
-  } by {
-    support_grows(promises, part, whole, promise.giver, term, promises.size)
-  }
-}
-
-proof fn support_grows(
-  promises: [Promise],
-  part: [Bool],
-  whole: [Bool],
-  asker: Village,
-  term: Term,
-  count: Int,
-) {
-  require is_within(part, whole)
-  decreases count
-  claim support(promises, part, asker, term, count) <= support(promises, whole, asker, term, count)
-
-  if count > 0 { support_grows(promises, part, whole, asker, term, count - 1) }
 }

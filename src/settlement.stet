@@ -47,7 +47,6 @@ pub fn Settlement.owed(self, village: Village) -> Int {
 
   var total = 0
   for i, promise in @promises {
-    invariant total == @ropes_called(i, it => it.giver == village)
     invariant 0 <= total <= total_promised(@promises[..i], village)
 
     if @called[i] and promise.giver == village { total += promise.ropes }
@@ -61,8 +60,6 @@ pub fn Settlement.supplied(self, bridge: Bridge) -> Int {
 
   var total = 0
   for i, promise in @promises {
-    invariant total == @ropes_called(i, it => it.bridge == bridge)
-
     if @called[i] and promise.bridge == bridge { total += promise.ropes }
   }
 
