@@ -20,3 +20,21 @@ SPEC.md is a short brief. These are the readings that change the game most.
 5. My score is my trade over the built bridges minus the ropes that I owe, and the best score wins.
 6. Nobody can change my promises but me, and a promise that's refused changes nothing.
 7. No village sees another's needs before the game ends.
+
+## Other rules
+- A village has one promise for each bridge, and a new one replaces it. A promise is called in whole
+  or not at all.
+- A condition counts rope for the promise's own bridge, unless it names another or says "in all". It
+  can't name the village that makes the promise.
+- "The rest" is the bridge's cost less the promise's own ropes.
+- The order of the turns is drawn once for each game. Nothing is final until the last turn of the
+  last round.
+- Every village's needs add up to 30. A bridge costs 56% to 66% of what it's worth to all five,
+  rounded down, and always more than one village has.
+- Villages that tie for the best score share the win.
+- A computer village never risks a loss with its last promises, and makes no new demand of a named
+  neighbor in the last round. The proud one may keep a demand that it has already made.
+- Commands ignore case and commas, and any start of a village's or a bridge's name will do. A line
+  that isn't understood changes nothing, and doesn't end the turn.
+- `quit`, or the end of the input, leaves with exit code 0, and settles and reveals nothing. A bad
+  option, or input that can't be read, exits with 2.
