@@ -1,5 +1,5 @@
 // The board on which the villages post their promises.
-import ./promises { Promise }
+import ./promises { Promise, has_no_repeats, is_lookup }
 import ./valley { Bridge, Village, stock }
 
 pub type Board { pub readonly promises: List<Promise> = [] }
@@ -7,11 +7,7 @@ pub type Board { pub readonly promises: List<Promise> = [] }
   claim every village: Village { total_promised(@promises, village) <= stock }
 
   // A village has at most one promise for each bridge.
-  claim every i in 0..@promises.size {
-    every j in 0..i {
-      not @promises[j].is_for(@promises[i].giver, @promises[i].bridge)
-    }
-  }
+  claim has_no_repeats(@promises)
 
 // `free` is the most that the village could promise to that bridge.
 pub data NotEnoughRope { free: Int }
@@ -23,6 +19,8 @@ pub spec fn total_promised(promises: [Promise], village: Village) -> Int {
 pub fn Board.new() -> Board { Board {} }
 
 pub fn Board.promise(self, giver: Village, bridge: Bridge) -> Promise? {
+  claim is_lookup(result, @promises, giver, bridge)
+
   @promises.first_where(promise => promise.is_for(giver, bridge))
 }
 
@@ -66,14 +64,23 @@ pub fn Board.withdraw(edit self, giver: Village, bridge: Bridge) {
 // Replaces all of one village's promises.
 pub fn Board.revise(edit self, giver: Village, promises: [Promise]) {
   require promises.all(promise => promise.giver == giver)
-  claim if fails { @promises == old @promises }
+  proved require has_no_repeats(promises)
+
+  // It's refused just when the new promises come to more rope than the village has.
+  claim fails == (total_promised(promises, giver) > stock)
+
+  // The village ends up with the promises that it asked for, and the others keep theirs.
+  claim @promises == if fails { old @promises } else { not_from(old @promises, giver) + promises }
   claim not_from(@promises, giver) == not_from(old @promises, giver)
 
   var revised = Board { promises: @promises.filter(promise => promise.giver != giver) }
-  for promise in promises {
-    invariant not_from(revised.promises, giver) == not_from(@promises, giver)
+  for at, promise in promises {
+    invariant revised.promises == not_from(@promises, giver) + promises[..at]
 
-    proof others_are_kept(revised.promises, promise)
+    // The promises so far never come to more than all of them do.
+    prove apart_from(revised.promises, giver, promise.bridge) == revised.promises
+    prove total_promised(revised.promises, giver) == total_promised(promises[..at], giver)
+    prove total_promised(promises[..at], giver) + promise.ropes <= total_promised(promises, giver)
     revised.post(promise)
   }
 
@@ -82,9 +89,4 @@ pub fn Board.revise(edit self, giver: Village, promises: [Promise]) {
 
 spec fn not_from(promises: [Promise], giver: Village) -> [Promise] {
   promises.filter(promise => promise.giver != giver)
-}
-
-proof fn others_are_kept(promises: [Promise], posted: Promise) {
-  claim not_from(apart_from(promises, posted.giver, posted.bridge) + [posted], posted.giver)
-    == not_from(promises, posted.giver)
 }

@@ -37,3 +37,15 @@ test "a revision replaces all of a village's promises, or none" {
   board.revise(:belu, [tin])
   expect board.promises.map(promise => promise.ropes) == [1, 9]
 }
+
+test "a revision may use all of a village's rope, or take every promise down" {
+  var board = Board()
+  board.post(Promise { giver: :belu, bridge: :salt, ropes: 16 })
+  tin = Promise { giver: :belu, bridge: :tin, ropes: 9 }
+  wool = Promise { giver: :belu, bridge: :wool, ropes: 7 }
+  board.revise(:belu, [tin, wool])
+  expect board.promises == [tin, wool]
+  expect board.revise(:belu, [tin, Promise { ..wool, ropes: 8 }]) fails NotEnoughRope { .. }
+  board.revise(:belu, [])
+  expect board.promises.is_empty()
+}

@@ -13,6 +13,28 @@ pub fn Promise.is_for(self, giver: Village, bridge: Bridge) -> Bool {
   @giver == giver and @bridge == bridge
 }
 
+// No village has two promises for the same bridge.
+pub spec fn has_no_repeats(promises: [Promise]) -> Bool {
+  every i in 0..promises.size {
+    every j in 0..i {
+      promises[j].giver != promises[i].giver or promises[j].bridge != promises[i].bridge
+    }
+  }
+}
+
+// `found` is the village's promise for that bridge, or none if it has none.
+pub spec fn is_lookup(
+  found: Promise?,
+  promises: [Promise],
+  giver: Village,
+  bridge: Bridge,
+) -> Bool {
+  match found {
+    some(it) => promises.has(it) and it.giver == giver and it.bridge == bridge
+    none => every it in promises { it.giver != giver or it.bridge != bridge }
+  }
+}
+
 // What one promise adds toward a term. A village can't meet its own condition.
 spec fn share(promise: Promise, asker: Village, term: Term) -> Int {
   is_named = promise.giver != asker and term.neighbors.has(promise.giver)
