@@ -84,6 +84,25 @@ pub spec fn leaves_none_out(promises: [Promise], chosen: [Bool]) -> Bool {
   }
 }
 
+// A promise whose condition the largest set meets is in that set.
+pub proof fn met_promise_is_chosen(promises: [Promise], chosen: [Bool], at: Int) {
+  require holds_together(promises, chosen), leaves_none_out(promises, chosen)
+  require 0 <= at < promises.size
+  claim chosen[at] == is_supported(promises[at], promises, chosen)
+
+  // The set would still hold together with that promise added.
+  spec larger = chosen.with_item_at(at, true)
+  prove every i in 0..promises.size {
+    every term in promises[i].terms {
+      support(promises, chosen, promises[i].giver, term, promises.size)
+        <= support(promises, larger, promises[i].giver, term, promises.size)
+    }
+  }
+
+  prove if is_supported(promises[at], promises, chosen) { holds_together(promises, larger) }
+  prove if holds_together(promises, larger) { is_within(larger, chosen) }
+}
+
 // How many ropes the chosen promises give toward one of `asker`'s terms.
 pub fn Term.ropes_given(self, asker: Village, promises: [Promise], chosen: [Bool]) -> Int {
   require chosen.size == promises.size

@@ -1,6 +1,9 @@
 // What comes of a board: who owes what, which bridges are built, and who wins.
 import ./board { Board, total_promised }
-import ./promises { Promise, Term, call_in, holds_together, leaves_none_out, support }
+import ./promises {
+  Promise, Term, call_in, has_no_repeats, holds_together, is_lookup, is_supported, leaves_none_out,
+  met_promise_is_chosen, support,
+}
 import ./valley { Bridge, Costs, Needs, Village, stock }
 
 // `called` says which of the promises are called in.
@@ -12,6 +15,7 @@ pub type Settlement {
   claim holds_together(@promises, @called)
   claim leaves_none_out(@promises, @called)
   claim every village: Village { total_promised(@promises, village) <= stock }
+  claim has_no_repeats(@promises)
 
 pub fn settle(board: Board, costs: Costs) -> Settlement {
   claim result.promises == board.promises and result.costs == costs
@@ -20,11 +24,27 @@ pub fn settle(board: Board, costs: Costs) -> Settlement {
 }
 
 pub fn Settlement.promise(self, giver: Village, bridge: Bridge) -> Promise? {
+  claim is_lookup(result, @promises, giver, bridge)
+
   @promises.first_where(promise => promise.is_for(giver, bridge))
 }
 
 pub fn Settlement.is_called(self, giver: Village, bridge: Bridge) -> Bool {
-  @promises.find_where(promise => promise.is_for(giver, bridge)) is some(at) and @called[at]
+  // It's true just if the village has a promise for that bridge among those that are called in.
+  claim result == any i in 0..@promises.size {
+    @called[i] and @promises[i].giver == giver and @promises[i].bridge == bridge
+  }
+
+  // A promise is never said to be waiting if its condition is met, or called in if it isn't.
+  claim every promise in @promises {
+    if promise.giver == giver and promise.bridge == bridge {
+      result == is_supported(promise, @promises, @called)
+    }
+  }
+
+  at = @promises.find_where(promise => promise.is_for(giver, bridge)) else return false
+  proof met_promise_is_chosen(@promises, @called, at)
+  @called[at]
 }
 
 // The ropes that are promised to a bridge, whether or not they're called in.

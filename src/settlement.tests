@@ -39,3 +39,16 @@ test "the best score wins, even if it's a loss, and a tie is shared" {
   expect winners([-3, -1, -2, -4, -9]) == [:belu]
   expect winners([7, 0, 7, 6, -1]) == [:anqa, :chaska]
 }
+
+test "a promise is looked up by both its village and its bridge" {
+  terms: List<Term> = [Term { neighbors: [:eshi], ropes: 1, bridge: none }]
+  waiting = Promise { giver: :anqa, bridge: :tin, ropes: 2, terms }
+  outcome = settled([
+    Promise { giver: :anqa, bridge: :salt, ropes: 1 },
+    Promise { giver: :belu, bridge: :tin, ropes: 3 },
+    waiting,
+  ])
+  expect outcome.is_called(:anqa, :salt) and outcome.is_called(:belu, :tin)
+  expect outcome.promise(:anqa, :tin) == waiting and not outcome.is_called(:anqa, :tin)
+  expect outcome.promise(:belu, :salt) is none and not outcome.is_called(:belu, :salt)
+}
