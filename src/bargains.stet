@@ -1,11 +1,17 @@
 // Finds the cheapest way for a village to get bridges built, given what the others have promised.
+must not panic
+
+import ./board { total_promised }
 import ./council { Council }
-import ./promises { Promise }
+import ./promises { Promise, has_no_repeats }
 import ./settlement { Settlement }
-import ./valley { Bridge, Gift, Village, stock }
+import ./valley { Bridge, Gift, Village, neighbors_stock, stock }
+
+// A gift, a price or a gap. None is ever more than the dearest bridge could cost.
+pub type Amount = Int where 0 <= it <= neighbors_stock
 
 // Ropes for each bridge, in the order of Bridge's cases.
-pub type Ropes = [Int; 4]
+pub type Ropes = [Amount; 4]
 
 // Giving `gifts` gets the bridges in `bought` built. It's a package if some gift is only worth
 // making for the sake of another bridge, so that the gifts have to stand or fall together.
@@ -14,9 +20,14 @@ pub data Bargain { gifts: Ropes = [0; 4], bought: List<Bridge> = [], is_package:
 // Returns the bargain that costs the least beside the prices of the bridges that it buys. It tries
 // whole sets of bridges, since conditions can make two of them affordable only together.
 pub fn best(council: Council, village: Village, prices: Ropes) -> Bargain {
+  claim result.gifts.sum() <= stock
+
   var chosen = Bargain {}, saving = 0
   for bought in bridge_sets() {
+    invariant chosen.gifts.sum() <= stock and saving >= 0
+
     worth = bought.sum(bridge => prices[Int(bridge)])
+    if worth < saving { continue }
     gifts = cheapest(council, village, bought, min(worth - saving, stock)) else continue
     is_package = Bridge.all.any(bridge => {
       gifts[Int(bridge)] > if bought.has(bridge) { prices[Int(bridge)] } else { 0 }
@@ -41,7 +52,10 @@ fn bridge_sets() -> List<List<Bridge>> {
 
 // Finds gifts within the budget that get all of these bridges built. It fills their gaps, and then
 // adds as few ropes as it can to one bridge, in case a neighbor's condition asks for more.
-fn cheapest(council: Council, village: Village, bridges: [Bridge], budget: Int) -> Ropes? {
+fn cheapest(council: Council, village: Village, bridges: [Bridge], budget: Amount) -> Ropes? {
+  require budget <= stock
+  claim if result is some(gifts) { gifts.sum() <= budget }
+
   var gaps: Ropes = [0; 4]
   for bridge in bridges { gaps[Int(bridge)] = gap(council, village, bridge) }
   for extra in 0..=(budget - gaps.sum()) {
@@ -57,21 +71,41 @@ fn cheapest(council: Council, village: Village, bridges: [Bridge], budget: Int) 
 }
 
 // How many ropes a bridge would lack if all that the village's neighbors offer were called in.
-pub fn gap(council: Council, village: Village, bridge: Bridge) -> Int {
+pub fn gap(council: Council, village: Village, bridge: Bridge) -> Amount {
   offered = village.neighbors().sum(neighbor => council.board.ropes(neighbor, bridge))
   max(council.costs[Int(bridge)] - offered, 0)
 }
 
 // What would happen if the village made these gifts, with no conditions, in place of its promises.
 pub fn outcome_of(council: Council, village: Village, gifts: Ropes) -> Settlement {
-  var promises = List<Promise>(), imagined = council
-  for bridge in Bridge.all {
+  require gifts.sum() <= stock
+
+  var imagined = council
+  imagined.board.revise(village, as_promises(village, gifts)) catch _ {
+    panic("a bargain stays within the stock")
+  }
+
+  imagined.settlement()
+}
+
+// One promise, with no condition, for each bridge that gets some rope.
+pub fn as_promises(village: Village, gifts: Ropes) -> List<Promise> {
+  require gifts.sum() <= stock
+  claim every promise in result { promise.giver == village }
+  claim has_no_repeats(result)
+  claim total_promised(result, village) == gifts.sum()
+
+  var promises = List<Promise>()
+  for at, bridge in Bridge.all {
+    invariant every promise in promises { promise.giver == village and Int(promise.bridge) < at }
+    invariant has_no_repeats(promises)
+    invariant total_promised(promises, village) == gifts[..at].sum()
+
     ropes = gifts[Int(bridge)]
     if ropes > 0 {
       promises.push(Promise { giver: village, bridge, ropes: Gift(ropes) })
     }
   }
 
-  imagined.board.revise(village, promises) catch _ { panic("a bargain stays within the stock") }
-  imagined.settlement()
+  promises
 }

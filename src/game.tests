@@ -29,7 +29,7 @@ fn Game.take_turn(edit self, style: Style) {
       if @council.round < rounds {
         @bid(35, [])
       } else {
-        var prices = [0; 4]
+        var prices: bargains.Ropes = [0; 4]
         for i, need in @needs[Int(player)] { prices[i] = Int(need) * 70 / 100 }
         bargain = bargains.best(@council, player, prices)
         for bridge in Bridge.all {

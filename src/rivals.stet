@@ -1,9 +1,12 @@
 // How a computer village haggles. It knows its own needs, and of the others only what's public.
+must not panic
+
 import random { Rng }
-import ./bargains { Bargain, Ropes }
+import ./bargains { Amount, Bargain, Ropes }
+import ./board { total_promised }
 import ./council { Council, Round, rounds }
-import ./promises { Promise, Term }
-import ./valley { Bridge, Demand, Gift, Needs, Village, stock }
+import ./promises { Promise, Term, has_no_repeats }
+import ./valley { Bridge, Demand, Needs, Village, stock }
 
 // `opening` and `closing` are the share of a bridge's worth that a village will pay in the first
 // and last rounds. `shaving` is how often it tries a rope less. All three are in percent.
@@ -27,21 +30,28 @@ pub fn Rival.new(village: Village, temper: Temper, needs: Needs, take rng: Rng) 
 
 // Returns all the promises that the village wants on the board after its turn.
 pub fn Rival.speak(edit self, council: Council) -> List<Promise> {
+  // It speaks only for its own village, and within that village's rope.
+  claim every promise in result { promise.giver == @village }
+  claim has_no_repeats(result)
+  claim total_promised(result, @village) <= stock
+
   var prices: Ropes = [0; 4]
   for bridge in Bridge.all { prices[Int(bridge)] = @price(bridge, council.round) }
   bargain = bargains.best(council, @village, prices)
   gifts = @offers(council, bargain, prices)
-  Bridge.all.filter_map(bridge => {
-    ropes = try Gift.of(gifts[Int(bridge)])
-    is_tied = bargain.is_package and bargain.gifts[Int(bridge)] > 0
-    awaited: List<Bridge> = if is_tied { bargain.bought } else { [bridge] }
+  bargains.as_promises(@village, gifts).map(plain => {
+    is_tied = bargain.is_package and bargain.gifts[Int(plain.bridge)] > 0
+    awaited: List<Bridge> = if is_tied { bargain.bought } else { [plain.bridge] }
     terms = awaited.map(it => the_rest(council, @village, it, gifts))
-    @with_demands(council, Promise { giver: @village, bridge, ropes, terms }, bargain)
+    @with_demands(council, Promise { ..plain, terms }, bargain)
   })
 }
 
 // Changes a promise's plain, safe condition to suit the village's temper.
 fn Rival.with_demands(self, council: Council, take promise: Promise, bargain: Bargain) -> Promise {
+  require bargain.gifts.sum() <= stock
+  claim result == Promise { ..old promise, terms: result.terms }
+
   is_last = council.round == rounds
   match @temper {
     :eager => if not is_last and counting_on_two(council, promise, bargain) is some(term) {
@@ -83,8 +93,10 @@ fn counting_on_two(council: Council, promise: Promise, bargain: Bargain) -> Term
 // Asks the neighbor who gives least in all for half of what the rest give on average. Once there's
 // a bargain, only the rope that it would call in counts, so empty promises don't help.
 fn fair_share(council: Council, village: Village, bargain: Bargain) -> Term? {
+  require bargain.gifts.sum() <= stock
+
   outcome = bargains.outcome_of(council, village, bargain.gifts)
-  given = Village.all.map(it => if bargain.bought.is_empty() {
+  given: List<Amount> = Village.all.map(it => if bargain.bought.is_empty() {
     council.board.total(it)
   } else {
     outcome.owed(it)
@@ -112,7 +124,7 @@ fn favor(council: Council, promise: Promise, favorite: Bridge) -> Term? {
 }
 
 // The most that the village will pay for a bridge in this round.
-fn Rival.price(edit self, bridge: Bridge, round: Round) -> Int {
+fn Rival.price(edit self, bridge: Bridge, round: Round) -> Amount {
   // It gives most ground early, which leaves the later rounds for testing the others.
   left = rounds - round
   share = @temper.closing - (@temper.closing - @temper.opening) * left.pow(3) / (rounds - 1).pow(3)
@@ -124,6 +136,9 @@ fn Rival.price(edit self, bridge: Bridge, round: Round) -> Int {
 
 // Adds bids for the bridges that the bargain leaves out, and tries shaving a rope off the rest.
 fn Rival.offers(edit self, council: Council, bargain: Bargain, prices: Ropes) -> Ropes {
+  require bargain.gifts.sum() <= stock
+  claim result.sum() <= stock
+
   var gifts = bargain.gifts
   for bridge in Bridge.all.sorted_by(bridge => -@prospect(council, bridge, prices)) {
     if bargain.bought.has(bridge) or gifts[Int(bridge)] > 0 { continue }
@@ -151,6 +166,8 @@ fn Rival.prospect(self, council: Council, bridge: Bridge, prices: Ropes) -> Int 
 
 // The term that's met just when the bridge is built.
 fn the_rest(council: Council, village: Village, bridge: Bridge, gifts: Ropes) -> Term {
+  require gifts.sum() <= stock
+
   ropes = Demand(council.costs[Int(bridge)] - gifts[Int(bridge)])
   Term { neighbors: village.neighbors(), ropes, bridge }
 }

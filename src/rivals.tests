@@ -57,3 +57,12 @@ test "the shrewd village asks a favor for its help with a lesser bridge" (seed: 
   expect promise.bridge == :wool
     and wording.condition(promise).ends_with("and Belu gives 1 to Salt")
 }
+
+test "a village that would pay any price still stays within its rope" (temper: Temper, seed: u32) {
+  // Salt, Wool and Tin lack 8, 10 and 6, which is more than it has.
+  var council =
+    council_of([(:belu, "give 12 salt"), (:chaska, "give 12 wool"), (:dorma, "give 12 tin")])
+  council.round = rounds
+  var rival = Rival(:eshi, temper, [255; 4], random.new(seed))
+  expect rival.speak(council).sum(promise => promise.ropes) == 16
+}

@@ -8,7 +8,12 @@ pub table Village | title: Str {
   eshi            | "Eshi"
 }
 
-pub fn Village.neighbors(self) -> List<Village> { Village.all.filter(other => other != self) }
+pub fn Village.neighbors(self) -> List<Village> {
+  claim result.size == 4
+  claim every other: Village { result.has(other) == (other != self) }
+
+  Village.all.filter(other => other != self)
+}
 
 // Each bridge is named for the trade that crosses it.
 pub table Bridge | title: Str {
