@@ -1,6 +1,4 @@
 // Finds the cheapest way for a village to get bridges built, given what the others have promised.
-must not panic
-
 import ./board { total_promised }
 import ./council { Council }
 import ./promises { Promise, has_no_repeats }

@@ -1,12 +1,12 @@
 // The last screen, which is the only one that shows every village's needs.
 import unicode
 import ./rivals { Rival }
-import ./settlement { Settlement, winners }
+import ./settlement { Score, Settlement, winners }
 import ./valley { Bridge, Needs, Village }
 import ./wording
 
 pub fn screen(outcome: Settlement, player: Village, needs: [Needs; 5], rivals: [Rival]) -> Text {
-  var scores = [0; 5]
+  var scores: [Score; 5] = [0; 5]
   for village in Village.all {
     scores[Int(village)] = outcome.score(village, needs[Int(village)])
   }
@@ -36,7 +36,7 @@ fn fate(outcome: Settlement, bridge: Bridge) -> Text {
   "{name} /\\             /\\  is never begun."
 }
 
-fn score_table(outcome: Settlement, needs: [Needs; 5], scores: [Int; 5]) -> Text {
+fn score_table(outcome: Settlement, needs: [Needs; 5], scores: [Score; 5]) -> Text {
   var header: List<Text> = [""]
   header.append(Bridge.all.map(bridge => "{bridge.title}"))
   header.append(["Trade", "Labor", "Score"])

@@ -48,9 +48,15 @@ pub type Game {
   seat: Size = 0,  // whose turn it is, among the council's speakers
   pub readonly is_over: Bool = false,
 }
+  // The computer speaks for each of the player's neighbors, in the order of Village's cases.
+  claim @rivals.size == 4 and every i in 0..4 { Int(@rivals[i].village) == i + 1 }
+
+pub spec fn Game.is_players_turn(self) -> Bool { @council.speakers.get(@seat) == player }
 
 // Deals a game and plays up to the player's first turn. Returns it with its opening text.
 pub fn start(seed: u64) -> (Game, Text) {
+  claim result.0.is_over or result.0.is_players_turn()
+
   var rng = random.new(seed)
   dealt = deal(edit rng)
   var council = Council { costs: dealt.costs }
@@ -72,6 +78,8 @@ pub fn Game.prompt(self) -> Text { screens.prompt(@council) }
 // Returns none for a blank line.
 pub fn Game.answer(edit self, line: Str) -> Text? {
   require not @is_over
+  proved require @is_players_turn()
+  claim @is_over or @is_players_turn()
 
   command = commands.parse(line, player, @council.costs) catch e { return e.message }
   before = @council.settlement()
@@ -115,6 +123,8 @@ fn Game.aftermath(self, before: Settlement) -> Text {
 
 // Plays on until it's the player's turn or the game ends, and tells what happened.
 fn Game.play_rivals(edit self) -> Text {
+  claim @is_over or @is_players_turn()
+
   var paragraphs = List<Text>()
   loop {
     var moves = List<Text>()
@@ -144,6 +154,8 @@ fn Game.play_rivals(edit self) -> Text {
 }
 
 fn Game.play_rival(edit self, village: Village) -> List<Text> {
+  require village != player
+
   before = @council.settlement()
   edit rival =
     @rivals.first_where(it => it.village == village) else panic("it's a computer village")

@@ -1,5 +1,5 @@
 import ./bargains
-import ./settlement { winners }
+import ./settlement { Score, winners }
 import ./valley { Bridge, Gift }
 
 // Ways to play for the player's village.
@@ -50,8 +50,8 @@ fn played(seed: u64, style: Style) -> Game {
   game
 }
 
-fn Game.scores(self) -> [Int; 5] {
-  var scores = [0; 5]
+fn Game.scores(self) -> [Score; 5] {
+  var scores: [Score; 5] = [0; 5]
   for village in Village.all {
     scores[Int(village)] = @council.settlement().score(village, @needs[Int(village)])
   }

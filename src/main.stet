@@ -1,4 +1,6 @@
 // Plays one game, a line at a time, on standard input and output.
+must not panic
+
 import cli
 import io
 import ./game { start }
@@ -15,6 +17,8 @@ fn play(seed: u64) {
   var game = dealt, input = io.stdin()
   Console.print("PLEDGES FOR THE BRIDGE (seed {seed})\n\n{opening}")
   while not game.is_over {
+    invariant game.is_over or game.is_players_turn()
+
     Console.print(game.prompt())
     reply = match input.read_line() {
       some(line) => game.answer(line.utf8_lossy()) else continue

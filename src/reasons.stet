@@ -43,6 +43,8 @@ fn waves(promises: [Promise], bridge: Bridge) -> List<List<Text>> {
 }
 
 fn shortfall(promise: Promise, promises: [Promise], standing: [Bool]) -> Text {
+  require standing.size == promises.size
+
   unmet = promise.terms.filter_map(term => {
     short = term.ropes - term.ropes_given(promise.giver, promises, standing)
     if short > 0 { "\"{wording.term(promise, term)}\" is {short} short" } else { none }

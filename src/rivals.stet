@@ -1,6 +1,4 @@
 // How a computer village haggles. It knows its own needs, and of the others only what's public.
-must not panic
-
 import random { Rng }
 import ./bargains { Amount, Bargain, Ropes }
 import ./board { total_promised }
@@ -30,6 +28,8 @@ pub fn Rival.new(village: Village, temper: Temper, needs: Needs, take rng: Rng) 
 
 // Returns all the promises that the village wants on the board after its turn.
 pub fn Rival.speak(edit self, council: Council) -> List<Promise> {
+  claim @village == old @village
+
   // It speaks only for its own village, and within that village's rope.
   claim every promise in result { promise.giver == @village }
   claim has_no_repeats(result)

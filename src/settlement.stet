@@ -135,7 +135,10 @@ pub fn Settlement.trade(self, needs: Needs) -> Int {
   Bridge.all.sum(bridge => if @is_built(bridge) { Int(needs[Int(bridge)]) } else { 0 })
 }
 
-pub fn Settlement.score(self, village: Village, needs: Needs) -> Int {
+// From losing every rope for nothing, to the most that any four needs could add up to.
+pub type Score = Int where -stock <= it <= 4 * 255
+
+pub fn Settlement.score(self, village: Village, needs: Needs) -> Score {
   claim result
     == Int(@is_built(:salt)) * needs[0]
       + Int(@is_built(:wool)) * needs[1]
@@ -147,7 +150,7 @@ pub fn Settlement.score(self, village: Village, needs: Needs) -> Int {
 }
 
 // The villages with the best score. `scores` is in the order of Village's cases.
-pub fn winners(scores: [Int; 5]) -> List<Village> {
+pub fn winners(scores: [Score; 5]) -> List<Village> {
   claim every village: Village {
     result.has(village) == every score in scores { score <= scores[Int(village)] }
   }
