@@ -48,6 +48,9 @@ pub fn Board.post(edit self, promise: Promise) {
   spec others = apart_from(old @promises, promise.giver, promise.bridge)
   claim fails == (total_promised(others, promise.giver) + promise.ropes > stock)
   claim @promises == if fails { old @promises } else { others + [promise] }
+  claim every other: Village {
+    if other != promise.giver { @made_by(other) == (old self).made_by(other) }
+  }
 
   free = @free_for(promise.giver, promise.bridge)
   if promise.ropes > free { fail NotEnoughRope { free } }
@@ -57,7 +60,11 @@ pub fn Board.post(edit self, promise: Promise) {
 
 pub fn Board.withdraw(edit self, giver: Village, bridge: Bridge) {
   claim @promises == apart_from(old @promises, giver, bridge)
+  claim every other: Village {
+    if other != giver { @made_by(other) == (old self).made_by(other) }
+  }
 
+  proof others_are_kept(@promises, giver, bridge)
   @promises.retain(promise => not promise.is_for(giver, bridge))
 }
 
@@ -71,7 +78,10 @@ pub fn Board.revise(edit self, giver: Village, promises: [Promise]) {
 
   // The village ends up with the promises that it asked for, and the others keep theirs.
   claim @promises == if fails { old @promises } else { not_from(old @promises, giver) + promises }
-  claim not_from(@promises, giver) == not_from(old @promises, giver)
+  claim if succeeds { @made_by(giver) == promises }
+  claim every other: Village {
+    if other != giver { @made_by(other) == (old self).made_by(other) }
+  }
 
   var revised = Board { promises: @promises.filter(promise => promise.giver != giver) }
   for at, promise in promises {
@@ -89,4 +99,21 @@ pub fn Board.revise(edit self, giver: Village, promises: [Promise]) {
 
 spec fn not_from(promises: [Promise], giver: Village) -> [Promise] {
   promises.filter(promise => promise.giver != giver)
+}
+
+pub spec fn Board.made_by(self, giver: Village) -> [Promise] {
+  @promises.filter(promise => promise.giver == giver)
+}
+
+proof fn others_are_kept(promises: [Promise], giver: Village, bridge: Bridge) {
+  claim every other: Village {
+    if other != giver {
+      apart_from(promises, giver, bridge).filter(promise => promise.giver == other)
+        == promises.filter(promise => promise.giver == other)
+    }
+  }
+
+  if promises.size > 0 {
+    others_are_kept(promises[..promises.size - 1], giver, bridge)
+  }
 }

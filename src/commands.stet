@@ -10,6 +10,9 @@ pub data Misread { message: Text }
 
 // Returns none for a blank line.
 pub fn parse(line: Str, player: Village, costs: Costs) -> Command? {
+  // Nobody can type a promise in another village's name.
+  claim if succeeds and result is some(:give(promise)) { promise.giver == player }
+
   lowered = line.lower_ascii().replace(",", " ")
   var words = Words { rest: lowered.words().map(word => "{word}").reversed() }
   verb = try words.rest.pop()

@@ -14,4 +14,8 @@ pub data Council {
 }
 
 // What would happen if the talks ended now.
-pub fn Council.settlement(self) -> Settlement { settle(@board, @costs) }
+pub fn Council.settlement(self) -> Settlement {
+  claim result.promises == @board.promises and result.costs == @costs
+
+  settle(@board, @costs)
+}

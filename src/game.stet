@@ -4,11 +4,12 @@ import ./commands
 import ./council { Council, rounds }
 import ./deal { deal }
 import ./ending
+import ./promises { Promise }
 import ./reasons
 import ./rivals { Rival, Temper }
 import ./screens
 import ./settlement { Settlement }
-import ./valley { Needs, Village, stock }
+import ./valley { Costs, Needs, Village, stock }
 
 const player: Village = :anqa
 
@@ -81,6 +82,39 @@ pub fn Game.answer(edit self, line: Str) -> Text? {
   proved require @is_players_turn()
   claim @is_over or @is_players_turn()
 
+  // Only `done` lets the neighbors' promises change, and only `give` and `withdraw` the player's.
+  spec asked = understood(line, old @council.costs)
+  claim if asked is not some(:done) {
+    every other: Village {
+      if other != player {
+        @council.board.made_by(other) == (old @council).board.made_by(other)
+      }
+    }
+  }
+
+  claim if asked is not some(:give(_) | :withdraw(_)) {
+    @council.board.made_by(player) == (old @council).board.made_by(player)
+  }
+
+  // A promise is posted as it was typed if the player has the rope, and else nothing changes.
+  claim if asked is some(:give(promise)) {
+    if promise.ropes <= (old @council).board.free_for(player, promise.bridge) {
+      @council.board.promises.has(promise)
+    } else {
+      identical(self, old self)
+    }
+  }
+
+  claim if asked is some(:withdraw(bridge)) { @council.board.promise(player, bridge) is none }
+
+  // `why` answers for the bridge that was named, as the board stands.
+  claim if asked is some(:why(bridge)) {
+    result == reasons.explain((old @council).settlement(), bridge)
+  }
+
+  // A line that's blank or isn't understood changes nothing, so it doesn't end the turn.
+  claim if asked is none { identical(self, old self) }
+
   command = commands.parse(line, player, @council.costs) catch e { return e.message }
   before = @council.settlement()
   match try command {
@@ -107,6 +141,11 @@ pub fn Game.answer(edit self, line: Str) -> Text? {
   }
 }
 
+// The command that a line gives, if any. Only claims use this.
+fn understood(line: Str, costs: Costs) -> commands.Command? {
+  commands.parse(line, player, costs) catch _ { none }
+}
+
 pub fn Game.leave(edit self) -> Text {
   @is_over = true
   "You leave the council, and nothing is settled."
@@ -123,7 +162,17 @@ fn Game.aftermath(self, before: Settlement) -> Text {
 
 // Plays on until it's the player's turn or the game ends, and tells what happened.
 fn Game.play_rivals(edit self) -> Text {
+  require not @is_over
   claim @is_over or @is_players_turn()
+  claim @needs == old @needs and @council.costs == (old @council).costs
+
+  // The needs are revealed only once the last village has had its last turn. The ending is made
+  // from those needs and the last board.
+  claim if not @is_over { ending.screen never called }
+  claim if @is_over { @council.round == rounds and @seat >= @council.speakers.size }
+  claim if @is_over {
+    result.ends_with(ending.screen(@council.settlement(), player, @needs, @rivals))
+  }
 
   var paragraphs = List<Text>()
   loop {
@@ -156,11 +205,40 @@ fn Game.play_rivals(edit self) -> Text {
 fn Game.play_rival(edit self, village: Village) -> List<Text> {
   require village != player
 
+  // Its move comes from what it knows itself, and all that's told of the move is on the board.
+  claim @council.board.made_by(village) == wishes((old @rivals)[Int(village) - 1], old @council)
+  claim result == screens.turn((old @council).settlement(), @council.settlement(), village)
+
+  // A computer village changes no promises but its own.
+  claim every other: Village {
+    if other != village {
+      @council.board.made_by(other) == (old @council).board.made_by(other)
+    }
+  }
+
   before = @council.settlement()
   edit rival =
     @rivals.first_where(it => it.village == village) else panic("it's a computer village")
   promises = rival.speak(@council)
   @council.board.revise(village, promises) catch _ { panic("a rival stays within its stock") }
-  after = @council.settlement()
-  [screens.move(before, after, village)] + screens.ripples(before, after, village)
+  screens.turn(before, @council.settlement(), village)
+}
+
+// What a computer village would promise on its turn. Only claims use this.
+fn wishes(rival: Rival, council: Council) -> List<Promise> {
+  var speaker = copy rival
+  speaker.speak(council)
+}
+
+// Whatever the neighbors need, any line but `done` gets the same reply and leaves the same board.
+pub fn replies_keep_secrets(take game: Game, take other: Game, line: Str) -> ProofOnly<Bool> {
+  proved require game.is_players_turn()
+  claim result
+
+  if game.is_over or understood(line, game.council.costs) is some(:done) { return proof_only(true) }
+  var twin = Game { ..game, needs: other.needs, rivals: other.rivals }
+  twin.needs[Int(player)] = game.needs[Int(player)]
+  reply = game.answer(line)
+  twins_reply = twin.answer(line)
+  proof_only(reply == twins_reply and identical(game.council, twin.council))
 }

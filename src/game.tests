@@ -1,4 +1,5 @@
 import ./bargains
+import ./deal { Deal }
 import ./settlement { Score, winners }
 import ./valley { Bridge, Gift }
 
@@ -134,6 +135,91 @@ test "until the ending, the rivals' needs show only through their own moves" (se
 
     expect (game.answer("done") == twin.answer("done")) == (round < rounds)
   }
+}
+
+// A second game, which takes each village's needs from the deal. It tells what happens from the
+// council and the player's needs alone, so any more that the real game prints is a leak.
+type Retelling { council: Council, own_needs: Needs, rivals: List<Rival>, turns: List<Village> }
+
+fn dealt_for(seed: u64) -> Deal {
+  var rng = random.new(seed)
+  deal(edit rng)
+}
+
+// Only the order of the turns and the tempers come from the game.
+fn Retelling.new(seed: u64, game: Game) -> Retelling {
+  dealt = dealt_for(seed)
+  var rivals = List<Rival>()
+  for i, it in game.rivals {
+    rivals.push(Rival(it.village, it.temper, dealt.needs[Int(it.village)], random.stream(seed, i)))
+  }
+
+  council = Council { costs: dealt.costs, speakers: game.council.speakers }
+  Retelling { council, own_needs: dealt.needs[Int(player)], rivals, turns: council.speakers }
+}
+
+// Returns the lines up to the player's next turn, or else up to the ending.
+fn Retelling.play_on(edit self) -> List<Text> {
+  var told = List<Text>()
+  while not @turns.is_empty() or @council.round < rounds {
+    if @turns.is_empty() {
+      @council.round += 1
+      @turns = @council.speakers
+      told.push(screens.round_title(@council, player))
+    }
+
+    speaker = @turns.remove(0)
+    if speaker == player {
+      told.push(screens.board(@council, player, @own_needs))
+      break
+    }
+
+    before = @council.settlement()
+    edit rival = @rivals.first_where(it => it.village == speaker) else panic("it's a neighbor")
+    promises = rival.speak(@council)
+    @council.board.revise(speaker, promises)
+    told.append(screens.turn(before, @council.settlement(), speaker))
+  }
+
+  filled_lines(told.join("\n"))
+}
+
+fn filled_lines(text: Str) -> List<Text> {
+  text.lines().filter(line => not line.is_blank()).map(line => "{line}")
+}
+
+// What the player does in each round, before typing done.
+type Turn = List<Move> where it.size <= 3
+type Turns = [Turn; 6]
+
+fn Game.make_moves(edit self, moves: Turn) {
+  for move in moves.filter(it => it is not :done) { @type_line(move.line()) }
+}
+
+const ending_title = "=== The promises are called in ==="
+
+test "before the ending, nothing is printed but what's public and the player's own needs" (
+  seed: u64,
+  turns: Turns,
+) {
+  set_time_limit(120s)
+  (dealt, opening) = start(seed)
+  var game = dealt, retelling = Retelling(seed, game)
+  expect filled_lines(opening)
+    == filled_lines("{rules}\n{usage}\n{screens.round_title(retelling.council, player)}")
+      + retelling.play_on()
+  for moves in turns {
+    expect game.council == retelling.council and game.prompt() == screens.prompt(retelling.council)
+    expect game.answer("board") == screens.board(retelling.council, player, retelling.own_needs)
+    game.make_moves(moves)
+    retelling.council.board = game.council.board
+    reply = game.answer("done") else panic("done has a reply")
+    (talks, revealed) = reply.cut_text(ending_title)
+    expect filled_lines(talks) == retelling.play_on()
+    expect (revealed is not none) == game.is_over
+  }
+
+  expect game.is_over and game.council == retelling.council
 }
 
 test "a game fits in 80 columns" (seed: u64) {

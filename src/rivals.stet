@@ -28,7 +28,7 @@ pub fn Rival.new(village: Village, temper: Temper, needs: Needs, take rng: Rng) 
 
 // Returns all the promises that the village wants on the board after its turn.
 pub fn Rival.speak(edit self, council: Council) -> List<Promise> {
-  claim @village == old @village
+  claim @village == old @village and @temper == old @temper and @needs == old @needs
 
   // It speaks only for its own village, and within that village's rope.
   claim every promise in result { promise.giver == @village }

@@ -94,8 +94,13 @@ table Change | verb: Str {
   rewords    | "changes its terms for"
 }
 
+// Tells of a computer village's turn.
+pub fn turn(before: Settlement, after: Settlement, mover: Village) -> List<Text> {
+  [move(before, after, mover)] + ripples(before, after, mover)
+}
+
 // Tells how a computer village changed its promises.
-pub fn move(before: Settlement, after: Settlement, mover: Village) -> Text {
+fn move(before: Settlement, after: Settlement, mover: Village) -> Text {
   clauses = Change.all.filter_map(kind => {
     items = Bridge.all.filter_map(bridge => {
       (found, item) =
