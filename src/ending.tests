@@ -36,4 +36,5 @@ test "the verdict names the winners" {
   expect verdict([:anqa], :anqa) == "You win, for Anqa!"
   expect verdict([:eshi], :anqa) == "Eshi wins."
   expect verdict([:anqa, :eshi], :anqa) == "Anqa and Eshi share the win."
+  expect verdict(Village.all, :anqa) == "All five villages tie."
 }

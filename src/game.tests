@@ -1,5 +1,6 @@
 import ./bargains
 import ./deal { Deal }
+import ./promises { call_in }
 import ./settlement { Score, winners }
 import ./valley { Bridge, Gift }
 
@@ -220,6 +221,62 @@ test "before the ending, nothing is printed but what's public and the player's o
   }
 
   expect game.is_over and game.council == retelling.council
+}
+
+// Works out what the ending has to say from the deal and the last board, without a Settlement.
+fn expect_true_ending(shown: Str, dealt: Deal, game: Game) {
+  promises = game.council.board.promises
+  var gifts = [[0; 4]; 5]
+  for i, is_called in call_in(promises) {
+    if is_called {
+      gifts[Int(promises[i].giver)][Int(promises[i].bridge)] += promises[i].ropes
+    }
+  }
+
+  var trade = [0; 5]
+  for b, bridge in Bridge.all {
+    supplied = gifts.sum(own => own[b])
+    ropes = "with {supplied} of {dealt.costs[b]} ropes."
+    fate = shown.lines().first_where(line => line.starts_with(bridge.title)) else ""
+    if supplied >= dealt.costs[b] {
+      expect fate.ends_with("is built, {ropes}")
+      for v in 0..5 { trade[v] += dealt.needs[v][b] }
+    } else {
+      expect fate.ends_with(if supplied > 0 { "hangs unfinished, {ropes}" } else { "never begun." })
+    }
+  }
+
+  scores = List.filled_by(5, v => trade[v] - gifts[v].sum())
+  rows = shown.lines().map(line => line.words().map(word => "{word}").join(" "))
+  for v, village in Village.all {
+    cells = List.filled_by(4, b => {
+      "{dealt.needs[v][b]}" + if gifts[v][b] > 0 { " ({gifts[v][b]})" } else { "" }
+    })
+
+    expect rows.has("{village.title} {cells.join(" ")} {trade[v]} {gifts[v].sum()} {scores[v]}")
+  }
+
+  for rival in game.rivals {
+    expect rows.has("{rival.village.title} {rival.temper.habit}.")
+  }
+
+  best = Village.all.filter(village => scores[Int(village)] == scores.max())
+  verdict = rows.last() else ""
+  named = Village.all.filter(village => verdict.contains(village.title))
+  if best.size == 5 { expect verdict == "All five villages tie." } else { expect named == best }
+  expect verdict.starts_with("You win") == (best == [player])
+}
+
+test "a game's ending agrees with the deal and the last board" (seed: u64, turns: Turns) {
+  set_time_limit(120s)
+  var game = start(seed).0, reply = ""
+  for moves in turns {
+    game.bid(50, [])  // With this much help, most games build something.
+    game.make_moves(moves)
+    reply = game.answer("done") else panic("done has a reply")
+  }
+
+  expect_true_ending(reply.cut_text(ending_title).1 else "", dealt_for(seed), game)
 }
 
 test "a game fits in 80 columns" (seed: u64) {
