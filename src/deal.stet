@@ -12,7 +12,15 @@ const highest_cost = 66
 // `needs` is in the order of Village's cases.
 pub data Deal { needs: [Needs; 5], costs: Costs }
 
+// The shares are written out again here, so that a slip in the constants is caught.
+spec fn is_fair_cost(cost: Int, trade: Int) -> Bool { trade * 56 / 100 <= cost <= trade * 66 / 100 }
+
 pub fn deal(edit rng: Rng) -> Deal {
+  claim every own in result.needs { own.sum() == 30 }
+  claim every i in 0..4 {
+    is_fair_cost(result.costs[i], result.needs.sum(own => Int(own[i])))
+  }
+
   loop {
     var needs = [usual_needs; 5]
     for edit own in needs { own = draw_needs(edit rng) }
@@ -21,6 +29,8 @@ pub fn deal(edit rng: Rng) -> Deal {
 }
 
 fn draw_needs(edit rng: Rng) -> Needs {
+  claim result.sum() == 30
+
   var needs = usual_needs
   for _ in 0..4 {
     from = rng.below(needs.size)
@@ -35,6 +45,10 @@ fn draw_needs(edit rng: Rng) -> Needs {
 
 // Returns none if some bridge is wanted so little that one village could build it alone.
 fn draw_costs(edit rng: Rng, needs: [Needs; 5]) -> Costs? {
+  claim if result is some(costs) {
+    every i in 0..4 { is_fair_cost(costs[i], needs.sum(own => Int(own[i]))) }
+  }
+
   var costs: Costs = [20; 4]
   for bridge in Bridge.all {
     trade = needs.sum(own => Int(own[Int(bridge)]))
@@ -49,4 +63,21 @@ test "every village has as much to gain, and every bridge is worth building" (se
   dealt = deal(edit rng)
   expect dealt.needs.all(own => own.sum(need => Int(need)) == 30)
   for i, cost in dealt.costs { expect cost < dealt.needs.sum(own => Int(own[i])) }
+}
+
+test "costs run all the way from 56% to 66% of the trade, and no further" {
+  // Each bridge would bring 95, so its cost is from 53.2 to 62.7, rounded down.
+  var rng = random.new(1), costs = Set<Int>()
+  for _ in 0..100 {
+    for cost in (draw_costs(edit rng, [[19; 4]; 5]) else panic("these bridges are wanted")) {
+      costs.add(cost)
+    }
+  }
+
+  expect costs.keys().sorted() == [53, 54, 55, 56, 57, 58, 59, 60, 61, 62]
+}
+
+test "a valley is dealt again if one village could build a bridge alone" (seed: u32) {
+  var rng = random.new(seed)
+  expect draw_costs(edit rng, [[9, 8, 8, 5]; 5]) is none
 }
