@@ -1,5 +1,8 @@
 import random
+import ./board { NotEnoughRope }
 import ./helpers { council_of }
+import ./promises { call_in }
+import ./valley { Gift }
 import ./wording
 
 // What Eshi, who wants only Salt and Wool, would promise.
@@ -65,4 +68,97 @@ test "a village that would pay any price still stays within its rope" (temper: T
   council.round = rounds
   var rival = Rival(:eshi, temper, [255; 4], random.new(seed))
   expect rival.speak(council).sum(promise => promise.ropes) == 16
+}
+
+// A neighbor's promise, which may ask something of Eshi. It's large, so that bargains are common.
+type Offer { giver: Village, bridge: Bridge, ropes: Large, asked: Small?, asked_for: Bridge? }
+type Large = Int where 8 <= it <= 16
+type Small = Int where 1 <= it <= 8
+type Offers = List<Offer> where 2 <= it.size <= 8
+type Need = u8 where it <= 18
+
+fn council_with(offers: Offers, round: Round) -> Council {
+  var council = Council { ..council_of([]), round }
+  for offer in offers {
+    var promise = Promise { giver: offer.giver, bridge: offer.bridge, ropes: offer.ropes }
+    if offer.asked is some(ropes) and offer.giver != :eshi {
+      promise.terms.push(Term { neighbors: [:eshi], ropes, bridge: offer.asked_for })
+    }
+
+    council.board.post(promise) catch NotEnoughRope(_) {}
+  }
+
+  council
+}
+
+// Eshi's lowest score, if its neighbors go on to give each bridge nothing, one rope too few, or
+// just enough. They're let off their stock here, which only gives them more ways to hurt it.
+fn worst_score(council: Council, own: [Promise], needs: Needs) -> Int {
+  var worst = Int.max_value()
+  for choices in 0..Int(3).pow(4) {
+    var promises = copy own
+    for i, bridge in Bridge.all {
+      rest = council.costs[i] - own.filter(it => it.bridge == bridge).sum(it => it.ropes)
+      given = [0, rest - 1, rest][choices / Int(3).pow(i) % 3]
+      for j, giver in Village.eshi.neighbors() {
+        if Gift.of((given + j) / 4) is some(ropes) {
+          promises.push(Promise { giver, bridge, ropes })
+        }
+      }
+    }
+
+    var supplied = [0; 4], score = 0
+    for i, is_called in call_in(promises) {
+      if not is_called { continue }
+      supplied[Int(promises[i].bridge)] += promises[i].ropes
+      if promises[i].giver == :eshi { score -= promises[i].ropes }
+    }
+
+    for i, cost in council.costs {
+      if supplied[i] >= cost { score += needs[i] }
+    }
+
+    worst = min(worst, score)
+  }
+
+  worst
+}
+
+test "a village's last promises risk no loss, whatever its neighbors do next" (
+  temper: Temper,
+  needs: [Need; 4],
+  offers: Offers,
+  seed: u32,
+) {
+  council = council_with(offers, rounds)
+  own: Needs = [needs[0], needs[1], needs[2], needs[3]]
+  var rival = Rival(:eshi, temper, own, random.new(seed))
+  expect worst_score(council, rival.speak(council), own) >= 0
+}
+
+test "a last gift to a bridge that it doesn't need is tied to the one that it does" (
+  temper: Temper,
+  seed: u32,
+) {
+  council = council_of([(:belu, "give 16 to salt if eshi gives 3 to tin")])
+  promises = spoken(temper, rounds, council, seed)
+  expect promises.any(promise => promise.bridge == :tin)
+  expect worst_score(council, promises, [20, 10, 0, 0]) == 0
+}
+
+test "in the last round, no village makes a new demand of a named neighbor" (
+  temper: Temper,
+  offers: Offers,
+  later_offers: Offers,
+  seed: u32,
+) {
+  earlier = spoken(temper, rounds - 1, council_with(offers, rounds - 1), seed)
+  var council = council_with(later_offers, rounds)
+  council.board.revise(:eshi, earlier)
+  for promise in spoken(temper, rounds, council, seed) {
+    for term in promise.terms {
+      is_kept = temper is :proud and earlier.any(it => it.terms.has(term))
+      expect is_kept or (term.neighbors.size == 4 and term.bridge is not none)
+    }
+  }
 }
