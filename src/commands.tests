@@ -40,6 +40,18 @@ test "the simple commands" {
   expect read_line("  ") is none
 }
 
+test "any start of a name will do, in any case" {
+  bridge = each(Bridge.all)
+  village = each(Village.anqa.neighbors())
+  size = each(1..=6)
+  (place, who) = (bridge.title.first_bytes(size), village.name.first_bytes(size).upper_ascii())
+  expect read_line("why {place}") == :why(bridge)
+  expect read_line("withdraw {place}") == :withdraw(bridge)
+  terms: List<Term> = [Term { neighbors: [village], ropes: 2, bridge }]
+  expect read_line("give 1 {place} if {who} gives 2")
+    == :give(Promise { giver: :anqa, bridge, ropes: 1, terms })
+}
+
 test "a mistake is named" {
   expect complaint("build") == "That isn't a command. Type help to see them."
   expect complaint("give 17 salt") == `Expected a number of ropes from 1 to 16, but found "17".`
@@ -51,6 +63,10 @@ test "a mistake is named" {
     == `Expected a neighbor's name, or "others", but found "zed".`
   expect complaint("give 3 salt if belu gives 65")
     == `Expected a number of ropes from 1 to 64, but found "65".`
+  expect complaint("give 3 salt if belu gives 1 in tin")
+    == `Expected "all" after "in", but found "tin".`
+  expect complaint("give 3 salt if belu gives 1 between")
+    == `Expected "them" after "between", but the line ended.`
   expect complaint("give 3 salt if belu gives 1 or eshi gives 1")
     == `Expected the end of the line, but found "or".`
 }

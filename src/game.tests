@@ -279,6 +279,47 @@ test "a game's ending agrees with the deal and the last board" (seed: u64, turns
   expect_true_ending(reply.cut_text(ending_title).1 else "", dealt_for(seed), game)
 }
 
+test "why answers for the bridge that's named" {
+  bridge = each(Bridge.all)
+  var game = start(1).0
+  game.type_line("give 7 to {bridge.name} if others give 64")
+  reply = game.answer("why {bridge.name}") else ""
+  expect reply.contains("Anqa's 7 falls")
+  expect reply.ends_with("of the {game.council.costs[Int(bridge)]} ropes for {bridge.title}.")
+}
+
+test "the player is told what each promise and withdrawal sets off" {
+  // This is the example in README.md.
+  var game = start(6).0
+  for _ in 0..3 { game.type_line("done") }
+  expect game.answer("give 6 to salt if others give the rest") == """
+    Your promise of 6 to Salt would be called in.
+      * Salt: That triggers Belu, Chaska and Eshi. It's supplied!
+    You've promised 6 of your 16 ropes. As things stand: 9 trade - 6 labor = 3.
+    """
+  expect game.answer("withdraw salt") == """
+      * Salt: That unravels Belu, Chaska and Eshi. It falls short!
+    You've promised 0 of your 16 ropes. As things stand: 0 trade - 0 labor = 0.
+    """
+  expect game.answer("give 5 to salt if others give the rest") == """
+    Your promise of 5 to Salt is waiting.
+    You've promised 5 of your 16 ropes. As things stand: 0 trade - 0 labor = 0.
+    """
+}
+
+test "each village has one place in the turns and one temper, and both are drawn" {
+  var places = Set<(Village, Int)>(), tempers = Set<(Village, Temper)>()
+  for seed in 0..u64(60) {
+    game = start(seed).0
+    expect game.council.speakers.sorted_by(village => Int(village)) == Village.all
+    expect game.rivals.map(rival => rival.temper).sorted_by(temper => Int(temper)) == Temper.all
+    for place, village in game.council.speakers { places.add((village, place)) }
+    for rival in game.rivals { tempers.add((rival.village, rival.temper)) }
+  }
+
+  expect places.size == 5 * 5 and tempers.size == 4 * 4
+}
+
 test "a game fits in 80 columns" (seed: u64) {
   (dealt, opening) = start(seed)
   var game = dealt, shown = opening

@@ -37,6 +37,33 @@ test "if the input ends early, nothing is settled or revealed" with scenarios {
   })
 }
 
+test "the program prints the game's replies and prompts, and nothing else" with scenarios {
+  with_tool(() => {
+    lines = ["give 3 to tin", "", "dance", "board"] + List.filled(6, "done")
+    (dealt, opening) = start(7)
+    var game = dealt, expected = "PLEDGES FOR THE BRIDGE (seed 7)\n\n{opening}\n"
+    for line in lines {
+      expected += "{game.prompt()}\n"
+      if game.answer(line) is some(reply) { expected += "\n{reply}\n" }
+    }
+
+    run = run_command("--seed 7", input: lines.join("\n"))
+    expect run.stdout == expected and run.stderr == ""
+  })
+}
+
+test "leaving in any round prints one line more, and nothing after it is read" with scenarios {
+  turns = each(0..6)
+  with_tool(() => {
+    played = "done\n".repeat(turns)
+    run = run_command("--seed 7", input: played + "quit\n" + "done\n".repeat(6))
+    expect run.exit_code == 0 and run.stderr == ""
+    expect run.stdout.ends_with("or done?\n\nYou leave the council, and nothing is settled.\n")
+    expect run.stdout.count("or done?") == turns + 1
+    expect run_command("--seed 7", input: played) == run
+  })
+}
+
 test "a bad option is refused" with scenarios {
   with_tool(() => { expect run_command("--seed rope").exit_code == 2 })
 }

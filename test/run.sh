@@ -23,5 +23,11 @@ expect_text 'The promises are called in'
 expect_text 'Your promise of 4 to Salt'
 expect_text 'The promises are called in'
 
+# Input that can't be read, as a folder can't, exits with 2.
+code=0
+"$PROGRAM" --seed 1 < . > /dev/null 2> out || code=$?
+[ "$code" -eq 2 ] || { echo "expected exit code 2, but got $code"; exit 1; }
+expect_text 'standard input'
+
 "$PROGRAM" --help > out
 expect_text '--seed'
