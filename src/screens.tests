@@ -27,6 +27,38 @@ test "the board shows each bridge, its promises and the player's standing" {
     """
 }
 
+test "a promise can wait at a supplied bridge, and offers alone supply nothing" {
+  council = council_of([
+    (:anqa, "give 5 to salt"),
+    (:belu, "give 16 to salt if anqa gives 5"),
+    (:chaska, "give 4 to salt if eshi gives 1"),
+    (:anqa, "give 3 to wool"),
+    (:dorma, "give 16 to wool if eshi gives 9"),
+    (:eshi, "give 8 to wool if others give the rest"),
+  ])
+  expect board(council, :anqa, [9, 2, 3, 4]) == """
+    Salt bridge, worth 9 to you
+      |====================| 21 of 20 called in, SUPPLIED
+      called   You     5 with no condition
+      called   Belu   16 if Anqa gives 5
+      waiting  Chaska  4 if Eshi gives 1
+
+    Wool bridge, worth 2 to you
+      |===-------------------| 3 of 22 called in, 27 offered
+      called   You     3 with no condition
+      waiting  Dorma  16 if Eshi gives 9
+      waiting  Eshi    8 if others give 14
+
+    Maize bridge, worth 3 to you
+      |                        | 0 of 24 called in, 0 offered
+
+    Tin bridge, worth 4 to you
+      |                  | 0 of 18 called in, 0 offered
+
+    You've promised 8 of your 16 ropes. As things stand: 9 trade - 8 labor = 1.
+    """
+}
+
 test "the ripples of one rope are told, both ways" {
   without = council_of(chain).settlement()
   with_one = council_of([chain[0], chain[1], chain[2], (:anqa, "give 1 to salt")]).settlement()
