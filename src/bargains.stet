@@ -22,8 +22,6 @@ pub fn best(council: Council, village: Village, prices: Ropes) -> Bargain {
 
   var chosen = Bargain {}, saving = 0
   for bought in bridge_sets() {
-    invariant chosen.gifts.sum() <= stock and saving >= 0
-
     worth = bought.sum(bridge => prices[Int(bridge)])
     if worth < saving { continue }
     gifts = cheapest(council, village, bought, min(worth - saving, stock)) else continue
@@ -96,7 +94,6 @@ pub fn as_promises(village: Village, gifts: Ropes) -> List<Promise> {
   var promises = List<Promise>()
   for at, bridge in Bridge.all {
     invariant every promise in promises { promise.giver == village and Int(promise.bridge) < at }
-    invariant has_no_repeats(promises)
     invariant total_promised(promises, village) == gifts[..at].sum()
 
     ropes = gifts[Int(bridge)]

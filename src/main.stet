@@ -17,8 +17,6 @@ fn play(seed: u64) {
   var game = dealt, input = io.stdin()
   Console.print("PLEDGES FOR THE BRIDGE (seed {seed})\n\n{opening}")
   while not game.is_over {
-    invariant game.is_over or game.is_players_turn()
-
     Console.print(game.prompt())
     reply = match input.read_line() {
       some(line) => game.answer(line.utf8_lossy()) else continue

@@ -90,7 +90,7 @@ pub proof fn met_promise_is_chosen(promises: [Promise], chosen: [Bool], at: Int)
   require 0 <= at < promises.size
   claim chosen[at] == is_supported(promises[at], promises, chosen)
 
-  // The set would still hold together with that promise added.
+  // Adding that promise takes no support away from any other.
   spec larger = chosen.with_item_at(at, true)
   prove every i in 0..promises.size {
     every term in promises[i].terms {
@@ -99,7 +99,10 @@ pub proof fn met_promise_is_chosen(promises: [Promise], chosen: [Bool], at: Int)
     }
   }
 
+  // So if its own condition is met, the larger set holds together.
   prove if is_supported(promises[at], promises, chosen) { holds_together(promises, larger) }
+
+  // But no such set has a promise that the largest lacks.
   prove if holds_together(promises, larger) { is_within(larger, chosen) }
 }
 
