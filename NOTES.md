@@ -11,6 +11,9 @@ SPEC.md is a short brief. These are the readings that change the game most.
   and the game would have to pick one.
 - **Do promises in a circle count?** Yes. If each meets the other's condition, both are called in,
   though neither would go first.
+- **Must needs stay hidden from a player who works them out?** No, they're only never shown. The
+  costs and the neighbors' offers hint at them, and the seed is printed at the start, so a player
+  could read them by playing that seed to its end in another terminal.
 
 ## Rules that must always hold
 1. My promise is called in only if other promises that are called in meet its condition.

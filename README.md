@@ -49,23 +49,43 @@ For any board:
 - Every promise that's called in has its condition met by other villages' promises that are called
   in. No promise is left out that could have joined them, alone or together with others. The search
   for that set always ends.
+- Asked whether one promise is called in, the settlement says yes just when it's in that set, which
+  is just when its condition is met. Printing that as "called", "waiting" or a gift is only tested.
 - No village has promised, or owes, more rope than it has.
 - A bridge is built exactly when the rope that's called in for it reaches its cost.
 - If your condition asks for all the rest of a bridge's rope, that promise is never called in for a
-  bridge that isn't built.
+  bridge that isn't built. Reading the words "the rest" is only tested.
 - A score is the worth of the built bridges minus the rope that's owed, and the winners are the
   villages with the best of the scores.
-- Posting a promise is refused only if the village lacks the rope, and then nothing changes.
-  Posting, withdrawing or revising a village's promises leaves the other villages' alone.
+- Posting a promise, or revising all of a village's, is refused just when the village lacks the
+  rope, and then nothing changes. Otherwise the village ends up with what it asked for. Neither
+  that nor withdrawing touches another village's promises.
+
+For any game:
+- No line that you type, and no computer village's turn, can crash it. That leaves out running out
+  of memory, and doesn't say how long a turn takes.
+- Only your `give` and `withdraw` change your promises, and they never change a neighbor's. A
+  promise that's refused, or a line that isn't understood, changes nothing. Which command a line
+  stands for is only tested.
+- A computer village changes only its own promises, and never asks to promise more rope than it has.
+- The reply to any line but `done` is the same whatever your neighbors need.
+- A computer village's move depends only on what it holds itself and on what's public, and the
+  account of that move is made from the settlements before and after it. That it's dealt only its
+  own needs is only tested.
+- The turns reach the ending only after the last one of the last round, and the ending is made from
+  the game's needs and its last board. What it prints of them is only tested.
+- In a deal, every village's needs add up to 30, and a bridge costs 56% to 66% of what it's worth to
+  all five, rounded down. That the game starts from that deal is only tested.
 
 ## What's only tested
 
-- Reading what you type (including "the rest"), all that's printed, the deal, and the turns, which
-  pass each village's own promises and needs to the proved rules.
-- That the other villages' needs are hidden until the end. A computer village is given only its own
-  needs and what's public.
-- That a computer village never ends with a loss, and that careful play beats idling, bluffing and
-  overpaying.
+- That the opening and the replies to `done` give away no neighbor's needs before the ending. Whole
+  games are retold from what's public and your own needs, and must print the same lines.
+- That the ending's bridges, needs, gifts, scores and winners agree with the deal and the last
+  board. A test works them out afresh for whole games.
+- That a computer village's last promises risk no loss, and make no new demand of a named neighbor.
+- That careful play beats idling, bluffing and overpaying.
+- Reading what you type, the wording of all that's printed, the draw of turns and tempers, and the
+  exit codes.
 
-That a computer village revises only its own promises, and doesn't try to promise more than it has,
-is checked on every turn.
+None of these rules rests on a check at run time.
