@@ -1,4 +1,5 @@
 import ./bargains
+import ./council { Round }
 import ./deal { Deal }
 import ./promises { call_in }
 import ./settlement { Score, winners }
@@ -136,6 +137,36 @@ test "until the ending, the rivals' needs show only through their own moves" (se
 
     expect (game.answer("done") == twin.answer("done")) == (round < rounds)
   }
+}
+
+// What a village would offer to Salt in that round, if nobody else had promised anything.
+fn salt_offer(edit rival: Rival, round: Round) -> Int {
+  promises = rival.speak(Council { costs: [20; 4], round })
+  promises.first_where(promise => promise.bridge == :salt)?.ropes else 0
+}
+
+test "how Belu rounds its fifth offer doesn't tell which bridge Chaska wants most" {
+  set_time_limit(120s)
+  var tilt = 0
+  for seed in 0..u64(24_000) {
+    // An offer to any bridge but its favorite is cut short by its rope, and isn't rounded.
+    needs = dealt_for(seed).needs
+    if needs[1][0] != needs[1].max() { continue }
+    game = start(seed).0
+    var belu = copy game.rivals[0]
+    has_spoken = game.council.board.total(:belu) > 0
+    for round in (if has_spoken { 2 } else { 1 })..5 { _ = salt_offer(edit belu, round) }
+
+    // The twin differs only in its luck, which has nothing to do with this valley.
+    var twin = Rival(:belu, belu.temper, needs[1], random.new(seed + 1_000_000))
+    extra = salt_offer(edit belu, 5) - salt_offer(edit twin, 5)
+    chaska = needs[2]
+    if chaska[0] == chaska.max() { tilt += extra }
+    if chaska[1] == chaska.max() { tilt -= extra }
+  }
+
+  // By chance alone, it's about 30 either way.
+  expect tilt.abs() < 120
 }
 
 // A second game, which takes each village's needs from the deal. It tells what happens from the
