@@ -169,6 +169,33 @@ test "how Belu rounds its fifth offer doesn't tell which bridge Chaska wants mos
   expect tilt.abs() < 120
 }
 
+// A village's offers over many turns. Two generators all but never give the same ones by chance.
+fn haggling(take rival: Rival) -> List<List<Promise>> {
+  var offers = List<List<Promise>>()
+  for turn in 0..60 {
+    offers.push(rival.speak(Council { costs: [20; 4], round: 1 + turn % 3 }))
+  }
+
+  offers
+}
+
+test "no village's luck is drawn from the numbers that dealt the needs" (seed: u64) {
+  set_time_limit(120s)
+  game = start(seed).0
+  for rival in game.rivals {
+    offers = haggling(rival)
+
+    // It could have been handed the deal's generator before the deal, or partway through it.
+    var dealer = random.new(seed)
+    for _ in 0..100 {
+      twin = Rival(rival.village, rival.temper, game.needs[Int(rival.village)], dealer)
+      repeats_the_deal = haggling(twin) == offers
+      expect not repeats_the_deal
+      _ = dealer.next()
+    }
+  }
+}
+
 // A second game, which takes each village's needs from the deal. It tells what happens from the
 // council and the player's needs alone, so any more that the real game prints is a leak.
 type Retelling { council: Council, own_needs: Needs, rivals: List<Rival>, turns: List<Village> }
