@@ -11,8 +11,8 @@ that's called in. The best score wins.
 ## Playing
 
     stet build
-    tmp/main             # a new valley
-    tmp/main --seed 6    # the same valley again
+    tmp/main               # a new valley
+    tmp/main --seed 270    # the same valley again
 
 | Type | To |
 |-|-|
@@ -26,13 +26,13 @@ that's called in. The best score wins.
 | `done` | end your turn |
 | `board`, `help`, `quit` | see the board or the rules, or leave |
 
-Join conditions with `and`. With seed 6, type `done` three times, and the board includes this:
+Join conditions with `and`. With seed 270, type `done` twice, and the board includes this:
 
     Salt bridge, worth 9 to you
-      |-------------------      | 0 of 25 called in, 19 offered
-      waiting  Belu    6 if others give 19
-      waiting  Chaska  3 if others give 22
-      waiting  Eshi   10 if others give 15 and Anqa gives 5 in all
+      |-------------      | 0 of 19 called in, 13 offered
+      waiting  Belu    4 if others give 15
+      waiting  Chaska  1 if others give 18 and Anqa gives 6 in all
+      waiting  Eshi    8 if others give 11
 
 Now `give 6 to salt if others give the rest` sets off all three:
 

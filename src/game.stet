@@ -65,7 +65,9 @@ pub fn start(seed: u64) -> (Game, Text) {
   var tempers = Temper.all, rivals = List<Rival>()
   rng.shuffle(edit tempers)
   for i, village in player.neighbors() {
-    rivals.push(Rival(village, tempers[i], dealt.needs[Int(village)], random.stream(seed, i)))
+    // Stream 0 is the one that dealt the needs, so a village that drew from it would hint at them.
+    luck = random.stream(seed, 1 + i)
+    rivals.push(Rival(village, tempers[i], dealt.needs[Int(village)], luck))
   }
 
   var game = Game { council, needs: dealt.needs, rivals }

@@ -169,28 +169,25 @@ test "how Belu rounds its fifth offer doesn't tell which bridge Chaska wants mos
   expect tilt.abs() < 120
 }
 
-// A village's offers over many turns. Two generators all but never give the same ones by chance.
-fn haggling(take rival: Rival) -> List<List<Promise>> {
-  var offers = List<List<Promise>>()
+// Two generators all but never give the same offers for this many turns by chance.
+fn haggle_alike(take one: Rival, take other: Rival) -> Bool {
   for turn in 0..60 {
-    offers.push(rival.speak(Council { costs: [20; 4], round: 1 + turn % 3 }))
+    council = Council { costs: [20; 4], round: 1 + turn % 3 }
+    if one.speak(council) != other.speak(council) { return false }
   }
 
-  offers
+  true
 }
 
 test "no village's luck is drawn from the numbers that dealt the needs" (seed: u64) {
   set_time_limit(120s)
   game = start(seed).0
   for rival in game.rivals {
-    offers = haggling(rival)
-
     // It could have been handed the deal's generator before the deal, or partway through it.
     var dealer = random.new(seed)
     for _ in 0..100 {
       twin = Rival(rival.village, rival.temper, game.needs[Int(rival.village)], dealer)
-      repeats_the_deal = haggling(twin) == offers
-      expect not repeats_the_deal
+      expect not haggle_alike(rival, twin)
       _ = dealer.next()
     }
   }
@@ -210,7 +207,8 @@ fn Retelling.new(seed: u64, game: Game) -> Retelling {
   dealt = dealt_for(seed)
   var rivals = List<Rival>()
   for i, it in game.rivals {
-    rivals.push(Rival(it.village, it.temper, dealt.needs[Int(it.village)], random.stream(seed, i)))
+    luck = random.stream(seed, 1 + i)
+    rivals.push(Rival(it.village, it.temper, dealt.needs[Int(it.village)], luck))
   }
 
   council = Council { costs: dealt.costs, speakers: game.council.speakers }
@@ -348,8 +346,8 @@ test "why answers for the bridge that's named" {
 
 test "the player is told what each promise and withdrawal sets off" {
   // This is the example in README.md.
-  var game = start(6).0
-  for _ in 0..3 { game.type_line("done") }
+  var game = start(270).0
+  for _ in 0..2 { game.type_line("done") }
   expect game.answer("give 6 to salt if others give the rest") == """
     Your promise of 6 to Salt would be called in.
       * Salt: That triggers Belu, Chaska and Eshi. It's supplied!
