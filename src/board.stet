@@ -39,7 +39,7 @@ pub fn Board.free_for(self, giver: Village, bridge: Bridge) -> Int {
   stock - others.sum(promise => if promise.giver == giver { promise.ropes } else { 0 })
 }
 
-spec fn apart_from(promises: [Promise], giver: Village, bridge: Bridge) -> [Promise] {
+pub spec fn apart_from(promises: [Promise], giver: Village, bridge: Bridge) -> [Promise] {
   promises.filter(promise => promise.giver != giver or promise.bridge != bridge)
 }
 

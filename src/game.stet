@@ -1,5 +1,6 @@
 // One game, from the deal to the ending. It takes the player's lines and returns the replies.
 import random
+import ./board { apart_from }
 import ./commands
 import ./council { Council, rounds }
 import ./deal { deal }
@@ -99,23 +100,32 @@ pub fn Game.answer(edit self, line: Str) -> Text? {
   }
 
   // A promise is posted as it was typed if the player has the rope, and else nothing changes.
+  // Neither that nor withdrawing one touches the player's promises for the other bridges.
+  spec posted = (old @council).board.promises
   claim if asked is some(:give(promise)) {
     if promise.ropes <= (old @council).board.free_for(player, promise.bridge) {
-      @council.board.promises.has(promise)
+      @council.board.promises == apart_from(posted, player, promise.bridge) + [promise]
     } else {
       identical(self, old self)
     }
   }
 
-  claim if asked is some(:withdraw(bridge)) { @council.board.promise(player, bridge) is none }
+  claim if asked is some(:withdraw(bridge)) {
+    @council.board.promises == apart_from(posted, player, bridge)
+  }
 
   // `why` answers for the bridge that was named, as the board stands.
   claim if asked is some(:why(bridge)) {
     result == reasons.explain((old @council).settlement(), bridge)
   }
 
-  // A line that's blank or isn't understood changes nothing, so it doesn't end the turn.
-  claim if asked is none { identical(self, old self) }
+  // A line that only asks for something, or is blank or isn't understood, changes nothing.
+  claim if asked is none | some(:why(_) | :board | :help) { identical(self, old self) }
+
+  // The player can try any number of promises without losing the turn or changing the valley.
+  claim if asked is some(:give(_) | :withdraw(_)) {
+    identical(self, Game { ..old self, council: Council { ..old @council, board: @council.board } })
+  }
 
   command = commands.parse(line, player, @council.costs) catch e { return e.message }
   before = @council.settlement()
