@@ -12,8 +12,15 @@ SPEC.md is a short brief. These are the readings that change the game most.
 - **Do promises in a circle count?** Yes. If each meets the other's condition, both are called in,
   though neither would go first.
 - **Must needs stay hidden from a player who works them out?** No, they're only never shown. The
-  costs and the neighbors' offers hint at them, and the seed is printed at the start, so a player
-  could read them by playing that seed to its end in another terminal.
+  costs hint at them, and a neighbor's largest offer is for its favorite bridge in about 19 games
+  of 20. The seed is printed at the start, so `yes done | tmp/main --seed N` in another terminal
+  shows them all. It could be printed at the end instead, but an interrupted game would lose it.
+- **Does anyone win if no bridge is built?** Yes, the best score does, and that's usually a tie of
+  all five at 0. A player who only types `done` gets that tie in about half of all games, and so
+  has a best score more often than a careful one. Such a game could be a loss for all instead.
+- **Should a reply say when a move sets off the mover's own other promises?** It doesn't. It names
+  only the neighbors' promises, and your own show in the labor and on the board. So a new promise
+  for Salt can call in your waiting one for Tin with no word of Tin.
 
 ## Rules that must always hold
 1. My promise is called in only if other promises that are called in meet its condition.
@@ -22,7 +29,7 @@ SPEC.md is a short brief. These are the readings that change the game most.
 4. A bridge is built when it's fully supplied, and only then.
 5. My score is my trade over the built bridges minus the ropes that I owe, and the best score wins.
 6. Nobody can change my promises but me, and a promise that's refused changes nothing.
-7. No village sees another's needs before the game ends.
+7. No village sees another's needs before the game ends, and its luck has no link to them.
 
 ## Other rules
 - A village has one promise for each bridge, and a new one replaces it. A promise is called in whole

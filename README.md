@@ -64,27 +64,30 @@ For any board:
 For any game:
 - No line that you type, and no computer village's turn, can crash it. That leaves out running out
   of memory, and doesn't say how long a turn takes.
-- Only your `give` and `withdraw` change your promises, and they never change a neighbor's. A
-  promise that's refused, or a line that isn't understood, changes nothing. Which command a line
-  stands for is only tested.
+- Only your `give` and `withdraw` change your promises. Each changes just your promise for the
+  bridge that it names, and doesn't end your turn. `why`, `board`, `help`, a promise that's refused
+  and a line that isn't understood change nothing. Which command a line stands for is only tested.
 - A computer village changes only its own promises, and never asks to promise more rope than it has.
 - The reply to any line but `done` is the same whatever your neighbors need.
 - A computer village's move depends only on what it holds itself and on what's public, and the
   account of that move is made from the settlements before and after it. That it's dealt only its
-  own needs is only tested.
+  own needs, and luck that has no link to the others' needs, is only tested.
 - The turns reach the ending only after the last one of the last round, and the ending is made from
-  the game's needs and its last board. What it prints of them is only tested.
+  the game's needs and its last board. That no turn is skipped on the way, and what the ending
+  prints, are only tested.
 - In a deal, every village's needs add up to 30, and a bridge costs 56% to 66% of what it's worth to
   all five, rounded down. That the game starts from that deal is only tested.
 
 ## What's only tested
 
-- That the opening and the replies to `done` give away no neighbor's needs before the ending. Whole
-  games are retold from what's public and your own needs, and must print the same lines.
+- That the opening and the replies to `done` show no neighbor's needs before the ending. Whole
+  games are retold from what's public and your own needs, and must print the same lines. The seed
+  is shown, though, and playing it to its end elsewhere reveals them.
 - That the ending's bridges, needs, gifts, scores and winners agree with the deal and the last
   board. A test works them out afresh for whole games.
 - That a computer village's last promises risk no loss, and make no new demand of a named neighbor.
-- That careful play beats idling, bluffing and overpaying.
+- That careful play wins more often than idling, bluffing or overpaying, if a game in which no
+  bridge is built doesn't count as a win.
 - Reading what you type, the wording of all that's printed, the draw of turns and tempers, and the
   exit codes.
 
