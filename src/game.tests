@@ -363,6 +363,17 @@ test "the player is told what each promise and withdrawal sets off" {
     """
 }
 
+test "the player is told when a promise for Salt calls in its own for Tin" {
+  var game = start(270).0
+  for line in ["done", "done", "give 5 to tin if belu gives 4 to salt"] { game.type_line(line) }
+  expect game.answer("give 6 to salt if others give the rest") == """
+    Your promise of 6 to Salt would be called in.
+      * Salt: That triggers Belu, Chaska and Eshi. It's supplied!
+    Your promise of 5 to Tin would now be called in.
+    You've promised 11 of your 16 ropes. As things stand: 9 trade - 11 labor = -2.
+    """
+}
+
 test "each village has one place in the turns and one temper, and both are drawn" {
   var places = Set<(Village, Int)>(), tempers = Set<(Village, Temper)>()
   for seed in 0..u64(60) {
