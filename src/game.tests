@@ -374,6 +374,69 @@ test "the player is told when a promise for Salt calls in its own for Tin" {
     """
 }
 
+// The player's row under each bridge on the printed board, as in ["waiting", "You", "5", …].
+fn Game.own_rows(self) -> List<List<Text>?> {
+  shown = @board_screen().split_text("\n\n").list()
+  List.filled_by(4, b => {
+    rows = shown[b].lines().map(line => line.words().map(word => "{word}"))
+    rows.first_where(words => words.get(1) == "You")
+  })
+}
+
+// Small promises that lean on the neighbors often set one another off.
+fn draw_move(edit rng: random.Rng, bridge: Bridge) -> Move {
+  neighbor = player.neighbors().get(rng.below(8))
+  ask = Ask { neighbor, ropes: 1 + rng.below(6), bridge: Bridge.all.get(rng.below(6)) }
+  match rng.below(4) {
+    0 => :withdraw(bridge)
+    1 => :give(1 + rng.below(12), bridge, none)
+    else => :give(1 + rng.below(3), bridge, ask)
+  }
+}
+
+// Makes a move, and expects its reply to tell just what the printed board shows to have changed
+// in the player's other promises. Returns those lines.
+fn Game.expect_news(edit self, move: Move, moved: Bridge) -> List<Text> {
+  before = @own_rows()
+  reply = filled_lines(@answer(move.line()) else "")
+  after = @own_rows()
+  var news = List<Text>()
+  for b, bridge in Bridge.all {
+    if bridge == moved or before[b] == after[b] { continue }
+    row = after[b] else panic("a move takes down no other promise")
+    state = if row[0] == "waiting" { "is now waiting" } else { "would now be called in" }
+    news.push("Your promise of {row[2]} to {bridge.title} {state}.")
+  }
+
+  // They come after the receipt and the starred lines, and just one line follows them.
+  is_accepted = (reply.last() else "").starts_with("You've promised")
+  receipts = Int(is_accepted and move is :give(_, _, _))
+  starred = reply.count(line => line.starts_with("  "))
+  expect reply[receipts + starred..reply.size - 1] == news
+  news
+}
+
+test "a reply tells of each of the player's other promises that changed, and of no more" {
+  set_time_limit(120s)
+  var told = Set<Text>(), most = 0
+  for seed in 0..u64(30) {
+    var game = start(seed).0, rng = random.new(seed)
+    while not game.is_over {
+      for _ in 0..20 {
+        bridge = Bridge.all[rng.below(4)]
+        news = game.expect_news(draw_move(edit rng, bridge), bridge)
+        for line in news { told.add(line.cut_text(" to ").1 else "") }
+        most = max(most, news.size)
+      }
+
+      game.type_line("done")
+    }
+  }
+
+  // Each bridge's promise went both ways, and one move changed all three of the others.
+  expect told.size == 4 * 2 and most == 3
+}
+
 test "each village has one place in the turns and one temper, and both are drawn" {
   var places = Set<(Village, Int)>(), tempers = Set<(Village, Temper)>()
   for seed in 0..u64(60) {
