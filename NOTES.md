@@ -18,9 +18,6 @@ SPEC.md is a short brief. These are the readings that change the game most.
 - **Does anyone win if no bridge is built?** Yes, the best score does, and that's usually a tie of
   all five at 0. A player who only types `done` gets that tie in about half of all games, and so
   has a best score more often than a careful one. Such a game could be a loss for all instead.
-- **Should a reply say when a move sets off the mover's own other promises?** It doesn't. It names
-  only the neighbors' promises, and your own show in the labor and on the board. So a new promise
-  for Salt can call in your waiting one for Tin with no word of Tin.
 
 ## Rules that must always hold
 1. My promise is called in only if other promises that are called in meet its condition.
@@ -30,6 +27,8 @@ SPEC.md is a short brief. These are the readings that change the game most.
 5. My score is my trade over the built bridges minus the ropes that I owe, and the best score wins.
 6. Nobody can change my promises but me, and a promise that's refused changes nothing.
 7. No village sees another's needs before the game ends, and its luck has no link to them.
+8. When my `give` or `withdraw` changes whether another of my promises is called in, the reply says
+   so, and it never says so otherwise.
 
 ## Other rules
 - A village has one promise for each bridge, and a new one replaces it. A promise is called in whole
@@ -37,6 +36,10 @@ SPEC.md is a short brief. These are the readings that change the game most.
 - A condition counts rope for the promise's own bridge, unless it names another or says "in all". It
   can't name the village that makes the promise.
 - "The rest" is the bridge's cost less the promise's own ropes.
+- After an accepted `give` or `withdraw`, each of my promises for the other three bridges that
+  changed gets a line: `Your promise of 5 to Tin would now be called in.` or `… is now waiting.`
+  These come after any starred lines and before `You've promised`, in the order Salt, Wool, Maize,
+  Tin.
 - The order of the turns is drawn once for each game. Nothing is final until the last turn of the
   last round.
 - Every village's needs add up to 30. A bridge costs 56% to 66% of what it's worth to all five,

@@ -10,7 +10,7 @@ import ./reasons
 import ./rivals { Rival, Temper }
 import ./screens
 import ./settlement { Settlement }
-import ./valley { Costs, Needs, Village, stock }
+import ./valley { Bridge, Costs, Needs, Village, stock }
 
 const player: Village = :anqa
 
@@ -135,12 +135,12 @@ pub fn Game.answer(edit self, line: Str) -> Text? {
         return "You have only {e.free.with_noun("rope")} free. Lower or withdraw another promise."
       }
 
-      "{screens.receipt(@council.settlement(), promise)}\n{@aftermath(before)}"
+      "{screens.receipt(@council.settlement(), promise)}\n{@aftermath(before, promise.bridge)}"
     }
     :withdraw(bridge) => {
       if before.promise(player, bridge) is none { return "You have no promise for {bridge.title}." }
       @council.board.withdraw(player, bridge)
-      @aftermath(before)
+      @aftermath(before, bridge)
     }
     :why(bridge) => reasons.explain(before, bridge)
     :board => @board_screen()
@@ -165,9 +165,10 @@ pub fn Game.leave(edit self) -> Text {
 
 fn Game.board_screen(self) -> Text { screens.board(@council, player, @needs[Int(player)]) }
 
-fn Game.aftermath(self, before: Settlement) -> Text {
+fn Game.aftermath(self, before: Settlement, moved: Bridge) -> Text {
   after = @council.settlement()
   var lines = screens.ripples(before, after, player)
+  lines.append(screens.own_ripples(before, after, player, moved))
   lines.push(screens.standing(after, player, @needs[Int(player)]))
   lines.join("\n")
 }

@@ -372,6 +372,42 @@ test "the player is told when a promise for Salt calls in its own for Tin" {
     Your promise of 5 to Tin would now be called in.
     You've promised 11 of your 16 ropes. As things stand: 9 trade - 11 labor = -2.
     """
+
+  // Tin stays called in, so these two don't mention it.
+  expect game.answer("give 7 to salt if others give the rest") == """
+    Your promise of 7 to Salt would be called in.
+    You've promised 12 of your 16 ropes. As things stand: 9 trade - 12 labor = -3.
+    """
+  expect game.answer("give 12 to salt")
+    == "You have only 11 ropes free. Lower or withdraw another promise."
+
+  expect game.answer("withdraw salt") == """
+      * Salt: That unravels Belu, Chaska and Eshi. It falls short!
+    Your promise of 5 to Tin is now waiting.
+    You've promised 5 of your 16 ropes. As things stand: 0 trade - 0 labor = 0.
+    """
+}
+
+test "the player's promises that changed are told in the order of the bridges" {
+  var game = start(270).0
+  for _ in 0..2 { game.type_line("done") }
+  game.type_line("give 2 to tin if eshi gives 8 in all")
+  game.type_line("give 1 to maize if belu gives 16")
+  game.type_line("give 3 to wool if belu gives 4 to salt")
+  expect game.answer("give 6 to salt") == """
+    Your promise of 6 to Salt would be called in.
+      * Salt: That triggers Belu, Chaska and Eshi. It's supplied!
+    Your promise of 3 to Wool would now be called in.
+    Your promise of 2 to Tin would now be called in.
+    You've promised 12 of your 16 ropes. As things stand: 9 trade - 11 labor = -2.
+    """
+  expect game.answer("give 5 to salt") == """
+    Your promise of 5 to Salt would be called in.
+      * Salt: That unravels Belu, Chaska and Eshi. It falls short!
+    Your promise of 3 to Wool is now waiting.
+    Your promise of 2 to Tin is now waiting.
+    You've promised 11 of your 16 ropes. As things stand: 0 trade - 5 labor = -5.
+    """
 }
 
 // The player's row under each bridge on the printed board, as in ["waiting", "You", "5", …].

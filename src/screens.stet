@@ -145,3 +145,19 @@ pub fn ripples(before: Settlement, after: Settlement, mover: Village) -> List<Te
 
   lines
 }
+
+// Tells what the player's move for one bridge did to its own promises for the others.
+pub fn own_ripples(
+  before: Settlement,
+  after: Settlement,
+  player: Village,
+  moved: Bridge,
+) -> List<Text> {
+  Bridge.all.filter_map(bridge => {
+    is_called = after.is_called(player, bridge)
+    if bridge == moved or is_called == before.is_called(player, bridge) { return none }
+    promise = try after.promise(player, bridge)
+    state = if is_called { "would now be called in" } else { "is now waiting" }
+    "Your promise of {promise.ropes} to {bridge.title} {state}."
+  })
+}
