@@ -6,7 +6,7 @@ renew four grass bridges. Each village has 16 ropes, and its own secret need for
 For six rounds, you and four computer villages take turns to post and revise conditional promises.
 Then the largest set of promises that support one another is called in, and each bridge that's
 fully supplied is built. You score the worth of every built bridge, minus one for each of your ropes
-that's called in. The best score wins.
+that's called in. The best score wins, but if no bridge is built, nobody does.
 
 ## Playing
 
@@ -55,8 +55,9 @@ For any board:
 - A bridge is built exactly when the rope that's called in for it reaches its cost.
 - If your condition asks for all the rest of a bridge's rope, that promise is never called in for a
   bridge that isn't built. Reading the words "the rest" is only tested.
-- A score is the worth of the built bridges minus the rope that's owed, and the winners are the
-  villages with the best of the scores.
+- A score is the worth of the built bridges minus the rope that's owed.
+- There's a winner just when a bridge is built, and then the winners are the villages with the best
+  score.
 - Posting a promise, or revising all of a village's, is refused just when the village lacks the
   rope, and then nothing changes. Otherwise the village ends up with what it asked for. Neither
   that nor withdrawing touches another village's promises.
@@ -86,8 +87,7 @@ For any game:
 - That the ending's bridges, needs, gifts, scores and winners agree with the deal and the last
   board. A test works them out afresh for whole games.
 - That a computer village's last promises risk no loss, and make no new demand of a named neighbor.
-- That careful play wins more often than idling, bluffing or overpaying, if a game in which no
-  bridge is built doesn't count as a win.
+- That careful play wins more often than idling, bluffing or overpaying.
 - Reading what you type, the wording of all that's printed, the draw of turns and tempers, and the
   exit codes.
 

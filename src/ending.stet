@@ -1,26 +1,21 @@
 // The last screen, which is the only one that shows every village's needs.
 import unicode
 import ./rivals { Rival }
-import ./settlement { Score, Settlement, winners }
+import ./settlement { Settlement }
 import ./valley { Bridge, Needs, Village }
 import ./wording
 
 pub fn screen(outcome: Settlement, player: Village, needs: [Needs; 5], rivals: [Rival]) -> Text {
-  var scores: [Score; 5] = [0; 5]
-  for village in Village.all {
-    scores[Int(village)] = outcome.score(village, needs[Int(village)])
-  }
-
   """
     === The promises are called in ===
 
     {Bridge.all.map(bridge => fate(outcome, bridge)).join("\n")}
 
     What each bridge was worth to each village, and (the ropes it gave):
-    {score_table(outcome, needs, scores)}
+    {score_table(outcome, needs)}
     {rivals.map(rival => "{rival.village.title} {rival.temper.habit}.").join("\n")}
 
-    {verdict(winners(scores), player)}
+    {verdict(outcome.winners(needs), player)}
     """
 }
 
@@ -36,7 +31,8 @@ fn fate(outcome: Settlement, bridge: Bridge) -> Text {
   "{name} /\\             /\\  is never begun."
 }
 
-fn score_table(outcome: Settlement, needs: [Needs; 5], scores: [Score; 5]) -> Text {
+fn score_table(outcome: Settlement, needs: [Needs; 5]) -> Text {
+  scores = outcome.scores(needs)
   var header: List<Text> = [""]
   header.append(Bridge.all.map(bridge => "{bridge.title}"))
   header.append(["Trade", "Labor", "Score"])
@@ -63,6 +59,7 @@ fn score_table(outcome: Settlement, needs: [Needs; 5], scores: [Score; 5]) -> Te
 }
 
 fn verdict(best: [Village], player: Village) -> Text {
+  if best.is_empty() { return "No bridge is built, and nobody wins." }
   if best.size == Village.all.size { return "All five villages tie." }
   if best.size > 1 { return "{wording.names(best)} share the win." }
   if best.has(player) { "You win, for {player.title}!" } else { "{wording.names(best)} wins." }

@@ -37,4 +37,5 @@ test "the verdict names the winners" {
   expect verdict([:eshi], :anqa) == "Eshi wins."
   expect verdict([:anqa, :eshi], :anqa) == "Anqa and Eshi share the win."
   expect verdict(Village.all, :anqa) == "All five villages tie."
+  expect verdict([], :anqa) == "No bridge is built, and nobody wins."
 }

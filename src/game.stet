@@ -24,7 +24,7 @@ const rules = """
 
   You score the worth of every built bridge, whoever paid for it, minus 1 labor
   for each of your ropes that's called in, even if its bridge falls short.
-  The best score wins.
+  The best score wins, but if no bridge is built, nobody does.
   """
 
 const usage = """

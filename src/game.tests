@@ -2,7 +2,7 @@ import ./bargains
 import ./council { Round }
 import ./deal { Deal }
 import ./promises { call_in }
-import ./settlement { Score, winners }
+import ./settlement { Score }
 import ./valley { Bridge, Gift }
 
 // Ways to play for the player's village.
@@ -53,25 +53,17 @@ fn played(seed: u64, style: Style) -> Game {
   game
 }
 
-fn Game.scores(self) -> [Score; 5] {
-  var scores: [Score; 5] = [0; 5]
-  for village in Village.all {
-    scores[Int(village)] = @council.settlement().score(village, @needs[Int(village)])
-  }
+fn Game.scores(self) -> [Score; 5] { @council.settlement().scores(@needs) }
 
-  scores
-}
-
-// A game in which nothing is built doesn't count as a win.
 type Record { wins: Int = 0, bridges: Int = 0 }
 
 fn record_of(style: Style, games: u64) -> Record {
   var record = Record {}
   for seed in 0..games {
     game = played(seed, style)
-    built = game.council.settlement().built().size
-    record.bridges += built
-    if built > 0 and winners(game.scores()).has(player) { record.wins += 1 }
+    outcome = game.council.settlement()
+    record.bridges += outcome.built().size
+    if outcome.winners(game.needs).has(player) { record.wins += 1 }
   }
 
   record
@@ -289,13 +281,14 @@ fn expect_true_ending(shown: Str, dealt: Deal, game: Game) {
     }
   }
 
-  var trade = [0; 5]
+  var trade = [0; 5], is_any_built = false
   for b, bridge in Bridge.all {
     supplied = gifts.sum(own => own[b])
     ropes = "with {supplied} of {dealt.costs[b]} ropes."
     fate = shown.lines().first_where(line => line.starts_with(bridge.title)) else ""
     if supplied >= dealt.costs[b] {
       expect fate.ends_with("is built, {ropes}")
+      is_any_built = true
       for v in 0..5 { trade[v] += dealt.needs[v][b] }
     } else {
       expect fate.ends_with(if supplied > 0 { "hangs unfinished, {ropes}" } else { "never begun." })
@@ -316,8 +309,9 @@ fn expect_true_ending(shown: Str, dealt: Deal, game: Game) {
     expect rows.has("{rival.village.title} {rival.temper.habit}.")
   }
 
-  best = Village.all.filter(village => scores[Int(village)] == scores.max())
+  best = Village.all.filter(village => is_any_built and scores[Int(village)] == scores.max())
   verdict = rows.last() else ""
+  expect (verdict == "No bridge is built, and nobody wins.") == not is_any_built
   named = Village.all.filter(village => verdict.contains(village.title))
   if best.size == 5 { expect verdict == "All five villages tie." } else { expect named == best }
   expect verdict.starts_with("You win") == (best == [player])
@@ -333,6 +327,34 @@ test "a game's ending agrees with the deal and the last board" (seed: u64, turns
   }
 
   expect_true_ending(reply.cut_text(ending_title).1 else "", dealt_for(seed), game)
+}
+
+// Plays a game in which the player does nothing before its last turn, and checks the ending.
+fn ending_after(seed: u64, last_turn: Turn) -> Text {
+  var game = start(seed).0
+  for _ in 1..rounds { game.type_line("done") }
+  game.make_moves(last_turn)
+  shown = (game.answer("done") else "").cut_text(ending_title).1 else ""
+  expect_true_ending(shown, dealt_for(seed), game)
+  shown
+}
+
+test "with no bridge nobody wins, whether the scores tie or a bridge hangs unfinished" {
+  expect ending_after(0, []).ends_with("\n\nNo bridge is built, and nobody wins.")
+  unfinished = ending_after(2, [:give(1, :salt, none)])
+  expect unfinished.contains("hangs unfinished, with 1 of 22 ropes.")
+  expect unfinished.ends_with("\n\nNo bridge is built, and nobody wins.")
+}
+
+test "with one bridge, a player who gave nothing can win" {
+  expect ending_after(1, []).ends_with("\n\nYou win, for Anqa!")
+}
+
+test "the opening and help say that nobody wins without a bridge" {
+  (dealt, opening) = start(270)
+  var game = dealt
+  rule = "\nThe best score wins, but if no bridge is built, nobody does.\n"
+  expect opening.contains(rule) and (game.answer("help") else "").contains(rule)
 }
 
 test "why answers for the bridge that's named" {

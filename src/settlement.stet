@@ -149,8 +149,32 @@ pub fn Settlement.score(self, village: Village, needs: Needs) -> Score {
   @trade(needs) - @owed(village)
 }
 
+// Every village's score. Both it and `needs` are in the order of Village's cases.
+pub fn Settlement.scores(self, needs: [Needs; 5]) -> [Score; 5] {
+  var scores: [Score; 5] = [0; 5]
+  for village in Village.all { scores[Int(village)] = @score(village, needs[Int(village)]) }
+
+  scores
+}
+
+pub fn Settlement.winners(self, needs: [Needs; 5]) -> List<Village> {
+  // There's a winner just when a bridge is built.
+  claim result.is_empty() == every bridge: Bridge { not @is_built(bridge) }
+
+  // Then the winners are the villages that no other outscores.
+  claim if not result.is_empty() {
+    every village: Village {
+      result.has(village) == every other: Village {
+        @score(other, needs[Int(other)]) <= @score(village, needs[Int(village)])
+      }
+    }
+  }
+
+  if @built().is_empty() { [] } else { leaders(@scores(needs)) }
+}
+
 // The villages with the best score. `scores` is in the order of Village's cases.
-pub fn winners(scores: [Score; 5]) -> List<Village> {
+fn leaders(scores: [Score; 5]) -> List<Village> {
   claim every village: Village {
     result.has(village) == every score in scores { score <= scores[Int(village)] }
   }

@@ -35,9 +35,27 @@ test "a promise that isn't called in costs nothing and supplies nothing" {
   expect outcome.owed(:anqa) == 0 and outcome.built().is_empty()
 }
 
-test "the best score wins, even if it's a loss, and a tie is shared" {
-  expect winners([-3, -1, -2, -4, -9]) == [:belu]
-  expect winners([7, 0, 7, 6, -1]) == [:anqa, :chaska]
+test "the best score leads, even if it's a loss, and a tie is shared" {
+  expect leaders([-3, -1, -2, -4, -9]) == [:belu]
+  expect leaders([7, 0, 7, 6, -1]) == [:anqa, :chaska]
+}
+
+test "nobody wins if no bridge is begun, or if one is a rope short" {
+  expect settled([]).winners([needs; 5]).is_empty()
+  outcome = settled([
+    Promise { giver: :anqa, bridge: :salt, ropes: 9 },
+    Promise { giver: :belu, bridge: :salt, ropes: 10 },
+  ])
+  expect outcome.winners([needs; 5]).is_empty()
+}
+
+test "any one bridge makes winners of the best, even if they gave nothing and gained nothing" {
+  bridge = each(Bridge.all)
+  outcome = settled([
+    Promise { giver: :anqa, bridge, ropes: 10 },
+    Promise { giver: :belu, bridge, ropes: 10 },
+  ])
+  expect outcome.winners([needs; 5]) == [:chaska, :dorma, :eshi]
 }
 
 test "a promise is looked up by both its village and its bridge" {
