@@ -40,8 +40,13 @@ Now `give 6 to salt if others give the rest` sets off all three:
       * Salt: That triggers Belu, Chaska and Eshi. It's supplied!
     You've promised 6 of your 16 ropes. As things stand: 9 trade - 6 labor = 3.
 
-But could you get it for less? Your neighbors are wondering the same. One is eager, one miserly, one
-proud and one shrewd, and you learn who was which, and what they needed, at the end.
+A move can also set off your own promises for the other bridges. Had you first typed
+`give 5 to tin if belu gives 4 to salt`, the reply would include:
+
+    Your promise of 5 to Tin would now be called in.
+
+But could you get Salt for less? Your neighbors are wondering the same. One is eager, one miserly,
+one proud and one shrewd, and you learn who was which, and what they needed, at the end.
 
 ## What's proved
 
@@ -57,7 +62,7 @@ For any board:
   bridge that isn't built. Reading the words "the rest" is only tested.
 - A score is the worth of the built bridges minus the rope that's owed.
 - There's a winner just when a bridge is built, and then the winners are the villages with the best
-  score.
+  score. The ending closes with "No bridge is built, and nobody wins." just when none is built.
 - Posting a promise, or revising all of a village's, is refused just when the village lacks the
   rope, and then nothing changes. Otherwise the village ends up with what it asked for. Neither
   that nor withdrawing touches another village's promises.
@@ -68,14 +73,18 @@ For any game:
 - Only your `give` and `withdraw` change your promises. Each changes just your promise for the
   bridge that it names, and doesn't end your turn. `why`, `board`, `help`, a promise that's refused
   and a line that isn't understood change nothing. Which command a line stands for is only tested.
+- When your `give` or `withdraw` changes whether one of your promises for another bridge is called
+  in, the reply says so, with the right ropes, bridge and direction. No such line is made for a
+  promise that didn't change. The order and place of those lines, and that nothing else in a reply
+  says the same, are only tested.
 - A computer village changes only its own promises, and never asks to promise more rope than it has.
 - The reply to any line but `done` is the same whatever your neighbors need.
 - A computer village's move depends only on what it holds itself and on what's public, and the
   account of that move is made from the settlements before and after it. That it's dealt only its
   own needs, and luck that has no link to the others' needs, is only tested.
 - The turns reach the ending only after the last one of the last round, and the ending is made from
-  the game's needs and its last board. That no turn is skipped on the way, and what the ending
-  prints, are only tested.
+  the game's needs and its last board. That no turn is skipped on the way, and all that the ending
+  prints but "nobody wins", are only tested.
 - In a deal, every village's needs add up to 30, and a bridge costs 56% to 66% of what it's worth to
   all five, rounded down. That the game starts from that deal is only tested.
 

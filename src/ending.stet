@@ -6,6 +6,11 @@ import ./valley { Bridge, Needs, Village }
 import ./wording
 
 pub fn screen(outcome: Settlement, player: Village, needs: [Needs; 5], rivals: [Rival]) -> Text {
+  // The last words are that nobody wins just when no bridge is built.
+  claim result.ends_with("No bridge is built, and nobody wins.")
+    == every bridge: Bridge { not outcome.is_built(bridge) }
+  claim result.ends_with(verdict(outcome.winners(needs), player))
+
   """
     === The promises are called in ===
 

@@ -114,6 +114,17 @@ pub fn Game.answer(edit self, line: Str) -> Text? {
     @council.board.promises == apart_from(posted, player, bridge)
   }
 
+  // The reply to an accepted move tells what changed between the boards before and after it.
+  spec was = (old @council).settlement()
+  claim if asked is some(:give(promise))
+      and promise.ropes <= (old @council).board.free_for(player, promise.bridge) {
+    result == "{screens.receipt(@council.settlement(), promise)}\n{@aftermath(was, promise.bridge)}"
+  }
+
+  claim if asked is some(:withdraw(bridge)) and was.promise(player, bridge) is not none {
+    result == @aftermath(was, bridge)
+  }
+
   // `why` answers for the bridge that was named, as the board stands.
   claim if asked is some(:why(bridge)) {
     result == reasons.explain((old @council).settlement(), bridge)
@@ -166,6 +177,10 @@ pub fn Game.leave(edit self) -> Text {
 fn Game.board_screen(self) -> Text { screens.board(@council, player, @needs[Int(player)]) }
 
 fn Game.aftermath(self, before: Settlement, moved: Bridge) -> Text {
+  claim every line in screens.own_ripples(before, @council.settlement(), player, moved) {
+    result.contains(line)
+  }
+
   after = @council.settlement()
   var lines = screens.ripples(before, after, player)
   lines.append(screens.own_ripples(before, after, player, moved))

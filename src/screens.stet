@@ -153,11 +153,33 @@ pub fn own_ripples(
   player: Village,
   moved: Bridge,
 ) -> List<Text> {
+  // Each of those promises that changed gets its line.
+  claim every bridge: Bridge {
+    spec was_called = before.is_called(player, bridge)
+    if bridge != moved and after.promise(player, bridge) is some(promise) {
+      if after.is_called(player, bridge) and not was_called {
+        result.has("Your promise of {promise.ropes} to {bridge.title} would now be called in.")
+      } else if was_called and not after.is_called(player, bridge) {
+        result.has("Your promise of {promise.ropes} to {bridge.title} is now waiting.")
+      }
+    }
+  }
+
+  // And there are no more lines than promises that changed.
+  claim result.size == Bridge.all.count(bridge => {
+    bridge != moved
+      and after.promise(player, bridge) is not none
+      and before.is_called(player, bridge) != after.is_called(player, bridge)
+  })
+
   Bridge.all.filter_map(bridge => {
     is_called = after.is_called(player, bridge)
     if bridge == moved or is_called == before.is_called(player, bridge) { return none }
     promise = try after.promise(player, bridge)
-    state = if is_called { "would now be called in" } else { "is now waiting" }
-    "Your promise of {promise.ropes} to {bridge.title} {state}."
+    if is_called {
+      "Your promise of {promise.ropes} to {bridge.title} would now be called in."
+    } else {
+      "Your promise of {promise.ropes} to {bridge.title} is now waiting."
+    }
   })
 }
