@@ -1,16 +1,26 @@
 // The board on which the villages post their promises.
-import ./promises { Promise, has_no_repeats, is_lookup }
+import ./promises { Promise, has_no_repeats, is_lookup, is_part, stands_alone, those_called_in }
 import ./valley { Bridge, Village, stock }
 
-pub type Board { pub readonly promises: List<Promise> = [] }
+// `sealed` is those of the promises that are final.
+pub type Board {
+  pub readonly promises: List<Promise> = [],
+  pub readonly sealed: List<Promise> = [],
+}
   // No village has promised more rope than it has.
   claim every village: Village { total_promised(@promises, village) <= stock }
 
   // A village has at most one promise for each bridge.
   claim has_no_repeats(@promises)
 
+  // Every sealed promise is on the board, and other sealed promises meet its condition.
+  claim is_part(@sealed, @promises)
+  claim stands_alone(@sealed)
+
 // `free` is the most that the village could promise to that bridge.
 pub data NotEnoughRope { free: Int }
+
+pub data Sealed { bridge: Bridge }
 
 pub spec fn total_promised(promises: [Promise], village: Village) -> Int {
   promises.sum(promise => if promise.giver == village { promise.ropes } else { 0 })
@@ -31,6 +41,16 @@ pub fn Board.ropes(self, giver: Village, bridge: Bridge) -> Int {
 
 pub fn Board.total(self, giver: Village) -> Int { Bridge.all.sum(bridge => @ropes(giver, bridge)) }
 
+pub fn Board.is_sealed(self, bridge: Bridge) -> Bool {
+  @sealed.any(promise => promise.bridge == bridge)
+}
+
+pub fn Board.sealed_promise(self, giver: Village, bridge: Bridge) -> Promise? {
+  claim is_lookup(result, @sealed, giver, bridge)
+
+  @sealed.first_where(promise => promise.is_for(giver, bridge))
+}
+
 // The ropes that a village hasn't promised to the other bridges.
 pub fn Board.free_for(self, giver: Village, bridge: Bridge) -> Int {
   claim result == stock - total_promised(apart_from(@promises, giver, bridge), giver)
@@ -46,12 +66,15 @@ pub spec fn apart_from(promises: [Promise], giver: Village, bridge: Bridge) -> [
 // Posts a promise, in place of any that its giver had for the same bridge.
 pub fn Board.post(edit self, promise: Promise) {
   spec others = apart_from(old @promises, promise.giver, promise.bridge)
-  claim fails == (total_promised(others, promise.giver) + promise.ropes > stock)
+  spec is_short = total_promised(others, promise.giver) + promise.ropes > stock
+  claim fails == ((old self).is_sealed(promise.bridge) or is_short)
   claim @promises == if fails { old @promises } else { others + [promise] }
+  claim @sealed == old @sealed
   claim every other: Village {
     if other != promise.giver { @made_by(other) == (old self).made_by(other) }
   }
 
+  if @is_sealed(promise.bridge) { fail Sealed { bridge: promise.bridge } }
   free = @free_for(promise.giver, promise.bridge)
   if promise.ropes > free { fail NotEnoughRope { free } }
   @withdraw(promise.giver, promise.bridge)
@@ -59,37 +82,46 @@ pub fn Board.post(edit self, promise: Promise) {
 }
 
 pub fn Board.withdraw(edit self, giver: Village, bridge: Bridge) {
-  claim @promises == apart_from(old @promises, giver, bridge)
+  claim fails == ((old self).sealed_promise(giver, bridge) is not none)
+  claim @promises == if fails { old @promises } else { apart_from(old @promises, giver, bridge) }
+  claim @sealed == old @sealed
   claim every other: Village {
     if other != giver { @made_by(other) == (old self).made_by(other) }
   }
 
+  if @sealed_promise(giver, bridge) is not none { fail Sealed { bridge } }
   proof others_are_kept(@promises, giver, bridge)
   @promises.retain(promise => not promise.is_for(giver, bridge))
 }
 
-// Replaces all of one village's promises.
+// Replaces all of one village's promises but the sealed ones.
 pub fn Board.revise(edit self, giver: Village, promises: [Promise]) {
   require promises.all(promise => promise.giver == giver)
   proved require has_no_repeats(promises)
+  proved require every promise in promises { not @is_sealed(promise.bridge) }
 
-  // It's refused just when the new promises come to more rope than the village has.
-  claim fails == (total_promised(promises, giver) > stock)
+  // It's refused just when the new promises come to more rope than the village has left.
+  claim fails == (total_promised(old @sealed, giver) + total_promised(promises, giver) > stock)
 
-  // The village ends up with the promises that it asked for, and the others keep theirs.
-  claim @promises == if fails { old @promises } else { not_from(old @promises, giver) + promises }
-  claim if succeeds { @made_by(giver) == promises }
+  // The village ends up with its sealed promises and those that it asked for, and the others keep
+  // theirs.
+  claim @promises == if fails { old @promises } else { (old self).kept_from(giver) + promises }
+  claim @sealed == old @sealed
+  claim if succeeds { @made_by(giver) == @sealed_by(giver) + promises }
   claim every other: Village {
     if other != giver { @made_by(other) == (old self).made_by(other) }
   }
 
-  var revised = Board { promises: @promises.filter(promise => promise.giver != giver) }
+  kept = @promises.filter(promise => promise.giver != giver or @sealed.has(promise))
+  var revised = Board { promises: kept, sealed: @sealed }
   for at, promise in promises {
-    invariant revised.promises == not_from(@promises, giver) + promises[..at]
+    invariant revised.promises == @kept_from(giver) + promises[..at]
+    invariant revised.sealed == @sealed
 
     // The promises so far never come to more than all of them do.
     prove apart_from(revised.promises, giver, promise.bridge) == revised.promises
-    prove total_promised(revised.promises, giver) == total_promised(promises[..at], giver)
+    prove total_promised(revised.promises, giver)
+      == total_promised(@sealed, giver) + total_promised(promises[..at], giver)
     prove total_promised(promises[..at], giver) + promise.ropes <= total_promised(promises, giver)
     revised.post(promise)
   }
@@ -97,8 +129,23 @@ pub fn Board.revise(edit self, giver: Village, promises: [Promise]) {
   self = revised
 }
 
-spec fn not_from(promises: [Promise], giver: Village) -> [Promise] {
-  promises.filter(promise => promise.giver != giver)
+// Seals all that would be called in on a board with only these bridges' promises and those that
+// are sealed already.
+pub fn Board.seal(edit self, bridges: [Bridge]) {
+  claim @promises == old @promises
+  claim every promise in old @sealed { @sealed.has(promise) }
+
+  imagined = @promises.filter(promise => bridges.has(promise.bridge) or @sealed.has(promise))
+  @sealed = those_called_in(imagined)
+}
+
+// The promises that a village's revision leaves alone.
+spec fn Board.kept_from(self, giver: Village) -> [Promise] {
+  @promises.filter(promise => promise.giver != giver or @sealed.has(promise))
+}
+
+pub spec fn Board.sealed_by(self, giver: Village) -> [Promise] {
+  @sealed.filter(promise => promise.giver == giver)
 }
 
 pub spec fn Board.made_by(self, giver: Village) -> [Promise] {

@@ -1,3 +1,5 @@
+import ./promises { Term }
+
 test "a new promise for a bridge replaces the old one, and frees its rope" {
   var board = Board()
   board.post(Promise { giver: :anqa, bridge: :salt, ropes: 16 })
@@ -48,4 +50,55 @@ test "a revision may use all of a village's rope, or take every promise down" {
   expect board.revise(:belu, [tin, Promise { ..wool, ropes: 8 }]) fails NotEnoughRope { .. }
   board.revise(:belu, [])
   expect board.promises.is_empty()
+}
+
+const if_belu_gives_salt: List<Term> = [Term { neighbors: [:belu], ropes: 9, bridge: :salt }]
+const if_belu_gives_tin: List<Term> = [Term { neighbors: [:belu], ropes: 2, bridge: :tin }]
+
+// Every promise is called in, but Dorma's for Salt leans on Tin, and so isn't sealed with Salt.
+fn with_salt_sealed() -> Board {
+  var board = Board()
+  board.post(Promise { giver: :anqa, bridge: :salt, ropes: 11, terms: if_belu_gives_salt })
+  board.post(Promise { giver: :belu, bridge: :tin, ropes: 2 })
+  board.post(Promise { giver: :dorma, bridge: :salt, ropes: 3, terms: if_belu_gives_tin })
+  board.post(Promise { giver: :belu, bridge: :salt, ropes: 9 })
+  board.seal([:salt])
+  board
+}
+
+test "sealing takes just the promises that stand without the other bridges" {
+  board = with_salt_sealed()
+  expect board.promises.map(promise => promise.ropes) == [11, 2, 3, 9]
+  expect board.sealed.map(promise => promise.ropes) == [11, 9]
+  expect Bridge.all.filter(bridge => board.is_sealed(bridge)) == [:salt]
+}
+
+test "a later seal can lean on an earlier one, and adds nothing to it" {
+  var board = with_salt_sealed()
+  board.post(Promise { giver: :eshi, bridge: :tin, ropes: 16, terms: if_belu_gives_salt })
+  board.seal([:tin])
+  expect board.sealed.map(promise => promise.ropes) == [11, 2, 9, 16]
+}
+
+test "a sealed bridge takes no new promise, even from a village that lacks the rope" {
+  var board = with_salt_sealed()
+  promise = Promise { giver: each(Village.all), bridge: :salt, ropes: each(1, 16) }
+  expect board.post(promise) fails Sealed { bridge: :salt }
+  expect board == with_salt_sealed()
+}
+
+test "a sealed promise can't be withdrawn, but an ordinary one for its bridge can" {
+  var board = with_salt_sealed()
+  expect board.withdraw(:anqa, :salt) fails Sealed { bridge: :salt }
+  board.withdraw(:dorma, :salt)
+  expect board.promises.map(promise => promise.ropes) == [11, 2, 9]
+}
+
+test "a revision keeps the sealed promises, and has only the rope that they leave" {
+  var board = with_salt_sealed()
+  wool = Promise { giver: :belu, bridge: :wool, ropes: 7 }
+  expect board.revise(:belu, [Promise { ..wool, ropes: 8 }]) fails NotEnoughRope { free: 7 }
+  board.revise(:belu, [wool])
+  board.revise(:dorma, [])
+  expect board.promises == with_salt_sealed().sealed + [wool]
 }

@@ -1,6 +1,6 @@
 // One game, from the deal to the ending. It takes the player's lines and returns the replies.
 import random
-import ./board { apart_from }
+import ./board { NotEnoughRope, Sealed, apart_from }
 import ./commands
 import ./council { Council, rounds }
 import ./deal { deal }
@@ -143,14 +143,18 @@ pub fn Game.answer(edit self, line: Str) -> Text? {
   match try command {
     :give(promise) => {
       @council.board.post(promise) catch e {
-        return "You have only {e.free.with_noun("rope")} free. Lower or withdraw another promise."
+        return match e {
+          Sealed(it) => screens.already_sealed(it.bridge)
+          NotEnoughRope(it) =>
+            "You have only {it.free.with_noun("rope")} free. Lower or withdraw another promise."
+        }
       }
 
       "{screens.receipt(@council.settlement(), promise)}\n{@aftermath(before, promise.bridge)}"
     }
     :withdraw(bridge) => {
       if before.promise(player, bridge) is none { return "You have no promise for {bridge.title}." }
-      @council.board.withdraw(player, bridge)
+      @council.board.withdraw(player, bridge) catch _ { return screens.already_sealed(bridge) }
       @aftermath(before, bridge)
     }
     :why(bridge) => reasons.explain(before, bridge)

@@ -84,6 +84,20 @@ pub spec fn leaves_none_out(promises: [Promise], chosen: [Bool]) -> Bool {
   }
 }
 
+// These promises meet one another's conditions, with no help from any other.
+pub spec fn stands_alone(promises: [Promise]) -> Bool {
+  every promise in promises {
+    every term in promise.terms {
+      promises.sum(other => share(other, promise.giver, term)) >= term.ropes
+    }
+  }
+}
+
+// `part` is `whole` with some promises left out, and the rest in the same order.
+pub spec fn is_part(part: [Promise], whole: [Promise]) -> Bool {
+  part == whole.filter(promise => part.has(promise))
+}
+
 // A promise whose condition the largest set meets is in that set.
 pub proof fn met_promise_is_chosen(promises: [Promise], chosen: [Bool], at: Int) {
   require holds_together(promises, chosen), leaves_none_out(promises, chosen)
@@ -157,4 +171,12 @@ pub fn call_in(promises: [Promise]) -> List<Bool> {
     // Support only grows with a set, so a promise that falls here would fall in any smaller one.
     standing = next
   }
+}
+
+// The same set, as a list of its promises.
+pub fn those_called_in(promises: [Promise]) -> List<Promise> {
+  claim is_part(result, promises) and stands_alone(result)
+
+  called = call_in(promises)
+  promises.filter(promise => promise.is_met(promises, called))
 }

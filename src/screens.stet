@@ -79,6 +79,8 @@ pub fn receipt(outcome: Settlement, promise: Promise) -> Text {
   "Your promise of {promise.ropes} to {promise.bridge.title} {state}."
 }
 
+pub fn already_sealed(bridge: Bridge) -> Text { "{bridge.title} is sealed." }
+
 pub fn standing(outcome: Settlement, player: Village, needs: Needs) -> Text {
   promised = outcome.promises.filter(promise => promise.giver == player).sum(it => it.ropes)
   score =
