@@ -1,5 +1,5 @@
 // Finds the cheapest way for a village to get bridges built, given what the others have promised.
-import ./board { total_promised }
+import ./board { Board, total_promised }
 import ./council { Council }
 import ./promises { Promise, has_no_repeats }
 import ./settlement { Settlement }
@@ -15,16 +15,27 @@ pub type Ropes = [Amount; 4]
 // making for the sake of another bridge, so that the gifts have to stand or fall together.
 pub data Bargain { gifts: Ropes = [0; 4], bought: List<Bridge> = [], is_package: Bool = false }
 
-// Returns the bargain that costs the least beside the prices of the bridges that it buys. It tries
-// whole sets of bridges, since conditions can make two of them affordable only together.
-pub fn best(council: Council, village: Village, prices: Ropes) -> Bargain {
-  claim result.gifts.sum() <= stock
+// The village has the rope for these gifts, and none of them is for a sealed bridge.
+pub spec fn can_give(board: Board, village: Village, gifts: Ropes) -> Bool {
+  gifts.sum() <= stock - total_promised(board.sealed, village) and every bridge: Bridge {
+    if board.is_sealed(bridge) { gifts[Int(bridge)] == 0 }
+  }
+}
 
+// Returns the bargain that costs the least beside the prices of the bridges that it buys. It tries
+// whole sets of bridges, since conditions can make two of them affordable only together. A sealed
+// bridge will be built anyway, so it's no part of a bargain.
+pub fn best(council: Council, village: Village, prices: Ropes) -> Bargain {
+  claim can_give(council.board, village, result.gifts)
+  claim every bridge in result.bought { not council.board.is_sealed(bridge) }
+
+  left = council.board.unsealed_stock(village)
   var chosen = Bargain {}, saving = 0
   for bought in bridge_sets() {
+    if bought.any(bridge => council.board.is_sealed(bridge)) { continue }
     worth = bought.sum(bridge => prices[Int(bridge)])
     if worth < saving { continue }
-    gifts = cheapest(council, village, bought, min(worth - saving, stock)) else continue
+    gifts = cheapest(council, village, bought, min(worth - saving, left)) else continue
     is_package = Bridge.all.any(bridge => {
       gifts[Int(bridge)] > if bought.has(bridge) { prices[Int(bridge)] } else { 0 }
     })
@@ -49,13 +60,17 @@ fn bridge_sets() -> List<List<Bridge>> {
 // Finds gifts within the budget that get all of these bridges built. It fills their gaps, and then
 // adds as few ropes as it can to one bridge, in case a neighbor's condition asks for more.
 fn cheapest(council: Council, village: Village, bridges: [Bridge], budget: Amount) -> Ropes? {
-  require budget <= stock
-  claim if result is some(gifts) { gifts.sum() <= budget }
+  require budget <= council.board.unsealed_stock(village)
+  proved require every bridge in bridges { not council.board.is_sealed(bridge) }
+  claim if result is some(gifts) {
+    gifts.sum() <= budget and can_give(council.board, village, gifts)
+  }
 
   var gaps: Ropes = [0; 4]
   for bridge in bridges { gaps[Int(bridge)] = gap(council, village, bridge) }
+  open = council.board.open_bridges()
   for extra in 0..=(budget - gaps.sum()) {
-    for favored in Bridge.all {
+    for favored in open {
       var gifts = gaps
       gifts[Int(favored)] += extra
       outcome = outcome_of(council, village, gifts)
@@ -72,9 +87,10 @@ pub fn gap(council: Council, village: Village, bridge: Bridge) -> Amount {
   max(council.costs[Int(bridge)] - offered, 0)
 }
 
-// What would happen if the village made these gifts, with no conditions, in place of its promises.
+// What would happen if the village made these gifts, with no conditions, in place of its unsealed
+// promises.
 pub fn outcome_of(council: Council, village: Village, gifts: Ropes) -> Settlement {
-  require gifts.sum() <= stock
+  proved require can_give(council.board, village, gifts)
 
   var imagined = council
   imagined.board.revise(village, as_promises(village, gifts)) catch _ {
@@ -87,13 +103,14 @@ pub fn outcome_of(council: Council, village: Village, gifts: Ropes) -> Settlemen
 // One promise, with no condition, for each bridge that gets some rope.
 pub fn as_promises(village: Village, gifts: Ropes) -> List<Promise> {
   require gifts.sum() <= stock
-  claim every promise in result { promise.giver == village }
+  claim every promise in result { promise.giver == village and gifts[Int(promise.bridge)] > 0 }
   claim has_no_repeats(result)
   claim total_promised(result, village) == gifts.sum()
 
   var promises = List<Promise>()
   for at, bridge in Bridge.all {
     invariant every promise in promises { promise.giver == village and Int(promise.bridge) < at }
+    invariant every promise in promises { gifts[Int(promise.bridge)] > 0 }
     invariant total_promised(promises, village) == gifts[..at].sum()
 
     ropes = gifts[Int(bridge)]

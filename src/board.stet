@@ -45,10 +45,25 @@ pub fn Board.is_sealed(self, bridge: Bridge) -> Bool {
   @sealed.any(promise => promise.bridge == bridge)
 }
 
+// The bridges that aren't sealed.
+pub fn Board.open_bridges(self) -> List<Bridge> {
+  claim every bridge: Bridge { result.has(bridge) == not @is_sealed(bridge) }
+
+  Bridge.all.filter(bridge => not @is_sealed(bridge))
+}
+
 pub fn Board.sealed_promise(self, giver: Village, bridge: Bridge) -> Promise? {
   claim is_lookup(result, @sealed, giver, bridge)
 
   @sealed.first_where(promise => promise.is_for(giver, bridge))
+}
+
+// The ropes that a village can still haggle with.
+pub fn Board.unsealed_stock(self, giver: Village) -> Int {
+  claim result == stock - total_promised(@sealed, giver)
+  claim 0 <= result <= stock
+
+  stock - @sealed.sum(promise => if promise.giver == giver { promise.ropes } else { 0 })
 }
 
 // The ropes that a village hasn't promised to the other bridges.

@@ -238,7 +238,8 @@ fn Game.play_rival(edit self, village: Village) -> List<Text> {
   require village != player
 
   // Its move comes from what it knows itself, and all that's told of the move is on the board.
-  claim @council.board.made_by(village) == wishes((old @rivals)[Int(village) - 1], old @council)
+  claim @council.board.made_by(village)
+    == @council.board.sealed_by(village) + wishes((old @rivals)[Int(village) - 1], old @council)
   claim result == screens.turn((old @council).settlement(), @council.settlement(), village)
 
   // A computer village changes no promises but its own.

@@ -1,6 +1,6 @@
 // How a computer village haggles. It knows its own needs, and of the others only what's public.
 import random { Rng }
-import ./bargains { Amount, Bargain, Ropes }
+import ./bargains { Amount, Bargain, Ropes, can_give }
 import ./board { total_promised }
 import ./council { Council, Round, rounds }
 import ./promises { Promise, Term, has_no_repeats }
@@ -26,14 +26,18 @@ pub fn Rival.new(village: Village, temper: Temper, needs: Needs, take rng: Rng) 
   Rival { village, temper, needs, rng }
 }
 
-// Returns all the promises that the village wants on the board after its turn.
+// Returns all the promises that the village wants on the board after its turn, beside its sealed
+// ones.
 pub fn Rival.speak(edit self, council: Council) -> List<Promise> {
   claim @village == old @village and @temper == old @temper and @needs == old @needs
 
   // It speaks only for its own village, and within that village's rope.
   claim every promise in result { promise.giver == @village }
   claim has_no_repeats(result)
-  claim total_promised(result, @village) <= stock
+  claim total_promised(council.board.sealed, @village) + total_promised(result, @village) <= stock
+
+  // It offers no rope to a sealed bridge.
+  claim every promise in result { not council.board.is_sealed(promise.bridge) }
 
   var prices: Ropes = [0; 4]
   for bridge in Bridge.all { prices[Int(bridge)] = @price(bridge, council.round) }
@@ -49,7 +53,8 @@ pub fn Rival.speak(edit self, council: Council) -> List<Promise> {
 
 // Changes a promise's plain, safe condition to suit the village's temper.
 fn Rival.with_demands(self, council: Council, take promise: Promise, bargain: Bargain) -> Promise {
-  require bargain.gifts.sum() <= stock
+  proved require can_give(council.board, @village, bargain.gifts)
+  proved require not council.board.is_sealed(promise.bridge)
   claim result == Promise { ..old promise, terms: result.terms }
 
   is_last = council.round == rounds
@@ -68,7 +73,9 @@ fn Rival.with_demands(self, council: Council, take promise: Promise, bargain: Ba
       if demand is some(term) { promise.terms.push(term) }
     }
     :shrewd => {
-      favorite = Bridge.all.max_by(bridge => @needs[Int(bridge)]) else panic("there are bridges")
+      open = council.board.open_bridges()
+      favorite =
+        open.max_by(bridge => @needs[Int(bridge)]) else panic("the promise's bridge is open")
       is_wanting = promise.bridge != favorite and bargain.bought.is_empty()
       if is_wanting and not is_last and favor(council, promise, favorite) is some(term) {
         promise.terms.push(term)
@@ -93,7 +100,7 @@ fn counting_on_two(council: Council, promise: Promise, bargain: Bargain) -> Term
 // Asks the neighbor who gives least in all for half of what the rest give on average. Once there's
 // a bargain, only the rope that it would call in counts, so empty promises don't help.
 fn fair_share(council: Council, village: Village, bargain: Bargain) -> Term? {
-  require bargain.gifts.sum() <= stock
+  proved require can_give(council.board, village, bargain.gifts)
 
   outcome = bargains.outcome_of(council, village, bargain.gifts)
   given: List<Amount> = Village.all.map(it => if bargain.bought.is_empty() {
@@ -109,9 +116,12 @@ fn fair_share(council: Council, village: Village, bargain: Bargain) -> Term? {
 }
 
 // The fair share that the village has already asked for, if any. It makes no new demand in the last
-// round, when a neighbor may have no turn left in which to meet it.
+// round, when a neighbor may have no turn left in which to meet it. A sealed promise may be from
+// an earlier round, and what it asks is met for good.
 fn standing_demand(council: Council, village: Village) -> Term? {
-  promise = try council.board.promises.first_where(it => it.giver == village)
+  promise = try council.board.promises.first_where(
+    it => it.giver == village and not council.board.sealed.has(it)
+  )
   promise.terms.first_where(term => term.bridge is none)
 }
 
@@ -136,13 +146,15 @@ fn Rival.price(edit self, bridge: Bridge, round: Round) -> Amount {
 
 // Adds bids for the bridges that the bargain leaves out, and tries shaving a rope off the rest.
 fn Rival.offers(edit self, council: Council, bargain: Bargain, prices: Ropes) -> Ropes {
-  require bargain.gifts.sum() <= stock
-  claim result.sum() <= stock
+  proved require can_give(council.board, @village, bargain.gifts)
+  claim can_give(council.board, @village, result)
 
+  left = council.board.unsealed_stock(@village)
   var gifts = bargain.gifts
-  for bridge in Bridge.all.sorted_by(bridge => -@prospect(council, bridge, prices)) {
+  for bridge in council.board.open_bridges()
+      .sorted_by(bridge => -@prospect(council, bridge, prices)) {
     if bargain.bought.has(bridge) or gifts[Int(bridge)] > 0 { continue }
-    gifts[Int(bridge)] = min(prices[Int(bridge)], stock - gifts.sum())
+    gifts[Int(bridge)] = min(prices[Int(bridge)], left - gifts.sum())
   }
 
   // If nobody makes up the difference, there's still a turn in which to put the rope back.

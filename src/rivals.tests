@@ -92,11 +92,12 @@ fn council_with(offers: Offers, round: Round) -> Council {
 }
 
 // Eshi's lowest score, if its neighbors go on to give each bridge nothing, one rope too few, or
-// just enough. They're let off their stock here, which only gives them more ways to hurt it.
+// just enough, beside what's sealed. They're let off their stock here, which only gives them more
+// ways to hurt it.
 fn worst_score(council: Council, own: [Promise], needs: Needs) -> Int {
   var worst = Int.max_value()
   for choices in 0..Int(3).pow(4) {
-    var promises = copy own
+    var promises = council.board.sealed + own
     for i, bridge in Bridge.all {
       rest = council.costs[i] - own.filter(it => it.bridge == bridge).sum(it => it.ropes)
       given = [0, rest - 1, rest][choices / Int(3).pow(i) % 3]
@@ -161,4 +162,94 @@ test "in the last round, no village makes a new demand of a named neighbor" (
       expect is_kept or (term.neighbors.size == 4 and term.bridge is not none)
     }
   }
+}
+
+// Eshi has 9 ropes sealed for Salt, which is the bridge that it wants most.
+fn with_salt_sealed(lines: [(Village, Str)]) -> Council {
+  var council = council_of(lines)
+  council.board.post(Promise { giver: :anqa, bridge: :salt, ropes: 11 })
+  council.board.post(Promise { giver: :eshi, bridge: :salt, ropes: 9 })
+  council.board.seal([:salt])
+  council
+}
+
+test "a village closes a gap with the rope that it has left, and no more" (
+  temper: Temper,
+  seed: u32,
+) {
+  lacks_three = with_salt_sealed([(:belu, "give 16 to wool"), (:dorma, "give 3 to wool")])
+  expect spoken(temper, rounds, lacks_three, seed).map(it => (it.bridge, it.ropes)) == [(:wool, 3)]
+
+  var lacks_eight = with_salt_sealed([(:belu, "give 14 to wool")])
+  lacks_eight.round = rounds
+  var rival = Rival(:eshi, temper, [255; 4], random.new(seed))
+  expect rival.speak(lacks_eight).sum(promise => promise.ropes) == 7
+}
+
+test "a village gives a sealed bridge nothing, even in trade for one that it wants" (
+  temper: Temper,
+  seed: u32,
+) {
+  council = with_salt_sealed([
+    (:belu, "give 16 to wool if eshi gives 10 to salt"),
+    (:dorma, "give 5 to wool"),
+  ])
+  expect spoken(temper, rounds, council, seed).map(it => it.bridge) == [:wool]
+}
+
+test "the shrewd village asks its favors for the best bridge that isn't sealed" (seed: u32) {
+  var council = with_salt_sealed([(:belu, "give 2 to tin")])
+  council.round = 2
+  var rival = Rival(:eshi, :shrewd, [20, 6, 0, 4], random.new(seed))
+  expect rival.speak(council)
+      .map(promise => wording.condition(promise).cut_text(" and ").1 == "Belu gives 1 to Wool")
+    == [false, true]
+}
+
+test "the proud village holds to its latest demand, and not to one that's sealed" (seed: u32) {
+  var council = council_of([
+    (:anqa, "give 11 to salt"),
+    (:eshi, "give 9 to salt if anqa gives 2 in all"),
+    (:eshi, "give 5 to wool if dorma gives 3 in all"),
+  ])
+  council.board.seal([:salt])
+  expect wording.condition(spoken(:proud, rounds, council, seed)[0])
+    .ends_with("and Dorma gives 3 in all")
+}
+
+// Anqa and Eshi seal a bridge, and the others make their offers for the rest.
+fn council_with_seal(bridge: Bridge, ropes: Large, offers: Offers, round: Round) -> Council {
+  var council = council_with(offers, round)
+  for village in Village.all { council.board.withdraw(village, bridge) }
+  council.board.revise(:anqa, [Promise { giver: :anqa, bridge, ropes: 16 }])
+  council.board.revise(:eshi, [Promise { giver: :eshi, bridge, ropes }])
+  council.board.seal([bridge])
+  council
+}
+
+test "a village's last promises risk nothing of what a sealed bridge leaves it" (
+  temper: Temper,
+  needs: [Need; 4],
+  bridge: Bridge,
+  ropes: Large,
+  offers: Offers,
+  seed: u32,
+) {
+  council = council_with_seal(bridge, ropes, offers, rounds)
+  own: Needs = [needs[0], needs[1], needs[2], needs[3]]
+  var rival = Rival(:eshi, temper, own, random.new(seed))
+  expect worst_score(council, rival.speak(council), own) >= Int(own[Int(bridge)]) - ropes
+}
+
+test "no village offers a sealed bridge more rope, or asks anyone to" (
+  temper: Temper,
+  round: Round,
+  bridge: Bridge,
+  ropes: Large,
+  offers: Offers,
+  seed: u32,
+) {
+  promises = spoken(temper, round, council_with_seal(bridge, ropes, offers, round), seed)
+  expect promises.all(it => it.bridge != bridge and it.terms.all(term => term.bridge != bridge))
+  expect ropes + promises.sum(it => it.ropes) <= 16
 }
