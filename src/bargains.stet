@@ -3,7 +3,7 @@ import ./board { Board, total_promised }
 import ./council { Council }
 import ./promises { Promise, has_no_repeats }
 import ./settlement { Settlement }
-import ./valley { Bridge, Gift, Village, neighbors_stock, stock }
+import ./valley { Bridge, Gift, Village, bridge_sets, neighbors_stock, stock }
 
 // A gift, a price or a gap. None is ever more than the dearest bridge could cost.
 pub type Amount = Int where 0 <= it <= neighbors_stock
@@ -31,6 +31,8 @@ pub fn best(council: Council, village: Village, prices: Ropes) -> Bargain {
 
   left = council.board.unsealed_stock(village)
   var chosen = Bargain {}, saving = 0
+
+  // The larger sets come later, so they win a tie.
   for bought in bridge_sets() {
     if bought.any(bridge => council.board.is_sealed(bridge)) { continue }
     worth = bought.sum(bridge => prices[Int(bridge)])
@@ -45,16 +47,6 @@ pub fn best(council: Council, village: Village, prices: Ropes) -> Bargain {
   }
 
   chosen
-}
-
-// Every set of one or more bridges. The larger sets come later, so that they win a tie.
-fn bridge_sets() -> List<List<Bridge>> {
-  var sets = List<List<Bridge>>()
-  for bits in 1..(1 << Bridge.all.size) {
-    sets.push(Bridge.all.filter(bridge => ((bits >> Int(bridge)) & 1) == 1))
-  }
-
-  sets.sorted_by(set => set.size)
 }
 
 // Finds gifts within the budget that get all of these bridges built. It fills their gaps, and then

@@ -58,6 +58,10 @@ pub fn Board.sealed_promise(self, giver: Village, bridge: Bridge) -> Promise? {
   @sealed.first_where(promise => promise.is_for(giver, bridge))
 }
 
+pub fn Board.sealed_ropes(self, bridge: Bridge) -> Int {
+  @sealed.sum(promise => if promise.bridge == bridge { promise.ropes } else { 0 })
+}
+
 // The ropes that a village can still haggle with.
 pub fn Board.unsealed_stock(self, giver: Village) -> Int {
   claim result == stock - total_promised(@sealed, giver)

@@ -23,6 +23,16 @@ pub table Bridge | title: Str {
   tin            | "Tin"
 }
 
+// Every set of one or more bridges, from the smallest to the largest.
+pub fn bridge_sets() -> List<List<Bridge>> {
+  var sets = List<List<Bridge>>()
+  for bits in 1..(1 << Bridge.all.size) {
+    sets.push(Bridge.all.filter(bridge => ((bits >> Int(bridge)) & 1) == 1))
+  }
+
+  sets.sorted_by(set => set.size)
+}
+
 // How many ropes each village has.
 pub const stock = 16
 

@@ -1,0 +1,50 @@
+// When the player may make a deal final, and if not, why not.
+import ./board { Board }
+import ./council { Council }
+import ./valley { Bridge, Village, bridge_sets }
+
+// In the order in which they're looked for. `leans_on` lists all the bridges that would have to be
+// named.
+pub type Refusal =
+  | sealed(Bridge)
+  | not_supplied(Bridge)
+  | no_rope
+  | leans_on(List<Bridge>)
+  | unsealable
+
+// Seals the deal for these bridges, or fails with the first reason why it can't.
+pub fn seal(edit council: Council, player: Village, named: [Bridge]) {
+  if not is_acceptable(council, player, named) { fail refusal(council, player, named) }
+  council.board.seal(named)
+}
+
+// A deal has to supply its bridges by itself, and the player has to be a party to it.
+fn is_acceptable(council: Council, player: Village, named: [Bridge]) -> Bool {
+  if named.any(bridge => council.board.is_sealed(bridge)) { return false }
+  var board = council.board
+  board.seal(named)
+  named.all(bridge => board.sealed_ropes(bridge) >= council.costs[Int(bridge)])
+    and named.any(bridge => board.sealed_promise(player, bridge) is not none)
+}
+
+fn refusal(council: Council, player: Village, named: [Bridge]) -> Refusal {
+  if Bridge.all.first_where(it => named.has(it) and council.board.is_sealed(it)) is some(bridge) {
+    return :sealed(bridge)
+  }
+
+  outcome = council.settlement()
+  if Bridge.all.first_where(it => named.has(it) and not outcome.is_built(it)) is some(bridge) {
+    return :not_supplied(bridge)
+  }
+
+  if not named.any(bridge => outcome.is_called(player, bridge)) { return :no_rope }
+
+  // With at most three bridges to add, the first of these sets adds the fewest and the earliest.
+  for wider in bridge_sets() {
+    if named.all(bridge => wider.has(bridge)) and is_acceptable(council, player, wider) {
+      return :leans_on(wider)
+    }
+  }
+
+  :unsealable
+}
