@@ -3,7 +3,15 @@ import printf
 import ./promises { Promise, Term }
 import ./valley { Bridge, Costs, Demand, Gift, Village, neighbors_stock, stock }
 
-pub type Command = give(Promise) | withdraw(Bridge) | why(Bridge) | board | done | help | quit
+pub type Command =
+  | give(Promise)
+  | withdraw(Bridge)
+  | seal(List<Bridge>)
+  | why(Bridge)
+  | board
+  | done
+  | help
+  | quit
 
 // The message is a whole sentence, for the player.
 pub data Misread { message: Text }
@@ -19,6 +27,7 @@ pub fn parse(line: Str, player: Village, costs: Costs) -> Command? {
   command: Command = match verb {
     "give" => :give(words.promise(player, costs))
     "withdraw" => :withdraw(words.bridge())
+    "seal" => :seal(words.bridges())
     "why" => :why(words.bridge())
     "board" => :board
     "done" => :done
@@ -56,6 +65,16 @@ fn Words.bridge(edit self) -> Bridge {
   }
 
   fail @expected("a bridge (salt, wool, maize or tin)")
+}
+
+// Reads the rest of the line as one or more bridges, and returns each once, in the board's order.
+fn Words.bridges(edit self) -> List<Bridge> {
+  var named = List<Bridge>()
+  loop {
+    named.push_unique(@bridge())
+    if @rest.is_empty() { return named.sorted_by(bridge => Int(bridge)) }
+    _ = @accept(["and"])
+  }
 }
 
 fn Words.village(edit self) -> Village? {

@@ -40,6 +40,18 @@ test "the simple commands" {
   expect read_line("  ") is none
 }
 
+test "seal takes its bridges in any order, and a repeat counts once" {
+  line = each("seal salt, wool and tin", "seal tin salt wool", "SEAL T and s, and WO,tin")
+  expect read_line(line) == :seal([:salt, :wool, :tin])
+}
+
+test "seal misreads a name as withdraw does, wherever it is in the list" {
+  start = each("seal", "seal salt and", "seal salt, tin and")
+  word = each("", "rope", "and", "salty")
+  expect complaint("{start} {word}") == complaint("withdraw {word}")
+  expect complaint("seal salt, rope") == complaint("withdraw rope")
+}
+
 test "any start of a name will do, in any case" {
   bridge = each(Bridge.all)
   village = each(Village.anqa.neighbors())
@@ -47,6 +59,7 @@ test "any start of a name will do, in any case" {
   (place, who) = (bridge.title.first_bytes(size), village.name.first_bytes(size).upper_ascii())
   expect read_line("why {place}") == :why(bridge)
   expect read_line("withdraw {place}") == :withdraw(bridge)
+  expect read_line("seal {place}") == :seal([bridge])
   terms: List<Term> = [Term { neighbors: [village], ropes: 2, bridge }]
   expect read_line("give 1 {place} if {who} gives 2")
     == :give(Promise { giver: :anqa, bridge, ropes: 1, terms })
@@ -72,7 +85,7 @@ test "a mistake is named" {
 }
 
 test "any line is read or refused, and a promise is always the player's own" (line: Text) {
-  start = each("", "give ", "give 3 salt if ", "give 3 salt if belu gives ")
+  start = each("", "seal ", "give ", "give 3 salt if ", "give 3 salt if belu gives ")
   command = read_line(start + line) catch _ { return }
   if command is some(:give(promise)) { expect promise.giver == :anqa }
 }

@@ -9,6 +9,7 @@ import ./promises { Promise }
 import ./reasons
 import ./rivals { Rival, Temper }
 import ./screens
+import ./sealing
 import ./settlement { Settlement }
 import ./valley { Bridge, Costs, Needs, Village, stock }
 
@@ -34,6 +35,7 @@ const usage = """
   give 2 to tin if eshi gives 5 to wool        trade one bridge for another
   give 2 to tin if eshi gives 9 in all         count rope for any bridge
   withdraw salt                                take a promise back
+  seal salt                                    shake hands on a supplied bridge
   why salt                                     see why its promises are waiting
   done                                         end your turn
   board, help, quit
@@ -41,6 +43,7 @@ const usage = """
   Join conditions with "and". A new promise for a bridge replaces your old one,
   and you can try as many as you like before you type done. On each bridge's
   span, = is rope that would be called in now, and - is rope that's waiting.
+  Sealing a bridge makes its promises final, yours included.
   """
 
 pub type Game {
@@ -156,6 +159,12 @@ pub fn Game.answer(edit self, line: Str) -> Text? {
       if before.promise(player, bridge) is none { return "You have no promise for {bridge.title}." }
       @council.board.withdraw(player, bridge) catch _ { return screens.already_sealed(bridge) }
       @aftermath(before, bridge)
+    }
+    :seal(bridges) => {
+      sealing.seal(edit @council, player, bridges) catch e { return screens.refusal(e) }
+      var lines = bridges.map(bridge => screens.handshake(@council, bridge, player))
+      lines.push(screens.standing(@council.settlement(), player, @needs[Int(player)]))
+      lines.join("\n")
     }
     :why(bridge) => reasons.explain(before, bridge)
     :board => @board_screen()

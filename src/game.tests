@@ -519,3 +519,244 @@ test "a game fits in 80 columns" (seed: u64) {
 
   expect shown.lines().filter(line => line.size > 80).is_empty()
 }
+
+// Types the first lines, and then each line that follows "> ", and expects the reply below it. Of
+// the board, only the given part is expected.
+fn expect_talks(seed: u64, first: [Str], talks: Str) -> Game {
+  var game = start(seed).0
+  for line in first { game.type_line(line) }
+  for exchange in talks.trim_prefix("> ").split_text("\n> ") {
+    (line, some(expected)) = exchange.cut('\n') else panic("each line has a reply")
+    reply = game.answer(line) else ""
+    if line == "board" { expect reply.contains(expected) } else { expect reply == expected }
+  }
+
+  game
+}
+
+test "a sealed promise is final, and its rope isn't free" {
+  first: List<Str> = ["done", "done", "give 6 to salt if others give the rest"]
+  _ = expect_talks(270, first, """
+    > seal salt
+    Salt is now sealed: you 6, Belu 4, Chaska 1 and Eshi 8.
+    You've promised 6 of your 16 ropes. As things stand: 9 trade - 6 labor = 3.
+    > board
+    Salt bridge, worth 9 to you
+      |===================| 19 of 19 called in, SEALED
+      sealed   You     6 if others give 13
+      sealed   Belu    4 if others give 15
+      sealed   Chaska  1 if others give 18 and Anqa gives 6 in all
+      sealed   Eshi    8 if others give 11
+    > give 5 to salt if others give the rest
+    Salt is sealed.
+    > withdraw salt
+    Salt is sealed.
+    > seal salt
+    Salt is sealed.
+    > give 11 to wool
+    You have only 10 ropes free. Lower or withdraw another promise.
+    > give 10 to wool if others give the rest
+    Your promise of 10 to Wool is waiting.
+    You've promised 16 of your 16 ropes. As things stand: 9 trade - 6 labor = 3.
+    > give 16 to salt
+    Salt is sealed.
+    > why salt
+    No promise for Salt is waiting.
+    That leaves 19 of the 19 ropes for Salt.
+    """)
+}
+
+test "a seal that's refused or misread changes nothing" {
+  first: List<Str> = ["done", "done"]
+  _ = expect_talks(270, first, """
+    > seal salt
+    Salt isn't supplied.
+    > give 6 to salt if others give the rest
+    Your promise of 6 to Salt would be called in.
+      * Salt: That triggers Belu, Chaska and Eshi. It's supplied!
+    You've promised 6 of your 16 ropes. As things stand: 9 trade - 6 labor = 3.
+    > seal
+    Expected a bridge (salt, wool, maize or tin), but the line ended.
+    > seal rope
+    Expected a bridge (salt, wool, maize or tin), but found "rope".
+    > seal salt and
+    Expected a bridge (salt, wool, maize or tin), but the line ended.
+    > seal tin and salt and wool
+    Wool isn't supplied.
+    > board
+    Salt bridge, worth 9 to you
+      |===================| 19 of 19 called in, SUPPLIED
+      called   You     6 if others give 13
+      called   Belu    4 if others give 15
+      called   Chaska  1 if others give 18 and Anqa gives 6 in all
+      called   Eshi    8 if others give 11
+    > withdraw salt
+      * Salt: That unravels Belu, Chaska and Eshi. It falls short!
+    You've promised 0 of your 16 ropes. As things stand: 0 trade - 0 labor = 0.
+    """)
+}
+
+test "the player needs rope called in to seal a supplied bridge" {
+  first: List<Str> = ["done", "done"]
+  _ = expect_talks(8, first, """
+    > seal maize
+    You have no rope called in for that.
+    > give 1 to maize if belu gives 16 to tin
+    Your promise of 1 to Maize is waiting.
+    You've promised 1 of your 16 ropes. As things stand: 6 trade - 0 labor = 6.
+    > seal maize
+    You have no rope called in for that.
+    > give 1 to maize
+    Your promise of 1 to Maize would be called in.
+    You've promised 1 of your 16 ropes. As things stand: 6 trade - 1 labor = 5.
+    > SEAL M and maize
+    Maize is now sealed: you 1, Belu 11, Chaska 6 and Dorma 10.
+    You've promised 1 of your 16 ropes. As things stand: 6 trade - 1 labor = 5.
+    > board
+    Maize bridge, worth 6 to you
+      |===========================| 28 of 27 called in, SEALED
+      sealed   You     1 with no condition
+      sealed   Belu   11 if others give 16
+      sealed   Chaska  6 if Belu and Dorma give 21
+      sealed   Dorma  10 if others give 17
+    """)
+}
+
+test "a deal can lean on an unsupplied bridge, or on one that can be sealed with it" {
+  first: List<Str> = ["done", "done", "give 3 to salt if others give the rest", "give 2 to wool"]
+  _ = expect_talks(10, first, """
+    > seal salt
+    That leans on rope that can't be sealed.
+    > withdraw wool
+      * Salt: That unravels Belu, Chaska, Dorma and Eshi. It falls short!
+    Your promise of 3 to Salt is now waiting.
+    You've promised 3 of your 16 ropes. As things stand: 0 trade - 0 labor = 0.
+    > give 4 to tin if others give the rest
+    Your promise of 4 to Tin would be called in.
+      * Salt: That triggers Belu, Chaska, Dorma and Eshi. It's supplied!
+      * Tin: That triggers Belu, Chaska and Dorma. It's supplied!
+    Your promise of 3 to Salt would now be called in.
+    You've promised 7 of your 16 ropes. As things stand: 12 trade - 7 labor = 5.
+    > seal salt
+    That leans on other bridges. Try: seal salt and tin
+    > seal tin, salt
+    Salt is now sealed: you 3, Belu 6, Chaska 4, Dorma 2 and Eshi 10.
+    Tin is now sealed: you 4, Belu 9, Chaska 4 and Dorma 5.
+    You've promised 7 of your 16 ropes. As things stand: 12 trade - 7 labor = 5.
+    """)
+}
+
+test "the hint adds the fewest bridges, and a later seal leans on an earlier one" {
+  first: List<Str> = [
+    "done",
+    "done",
+    "give 7 to salt if others give the rest",
+    "give 4 to maize if others give the rest",
+    "give 2 to tin if others give the rest",
+  ]
+  _ = expect_talks(21, first, """
+    > seal tin
+    That leans on other bridges. Try: seal salt and tin
+    > seal maize
+    That leans on other bridges. Try: seal maize and tin
+    > seal salt and tin
+    Salt is now sealed: you 7, Belu 3, Chaska 4 and Dorma 6.
+    Tin is now sealed: you 2, Belu 5, Chaska 8, Dorma 8 and Eshi 7.
+    You've promised 13 of your 16 ropes. As things stand: 15 trade - 13 labor = 2.
+    > seal wool and tin
+    Tin is sealed.
+    > seal maize
+    Maize is now sealed: you 4, Belu 2, Chaska 4, Dorma 2 and Eshi 9.
+    You've promised 13 of your 16 ropes. As things stand: 15 trade - 13 labor = 2.
+    """)
+}
+
+test "a hint can add two bridges" {
+  first: List<Str> = [
+    "done",
+    "done",
+    "give 1 to salt if others give the rest",
+    "give 2 to wool if others give the rest",
+    "give 6 to maize if others give the rest",
+  ]
+  _ = expect_talks(98, first, """
+    > seal salt
+    That leans on other bridges. Try: seal salt, wool and maize
+    > seal salt, wool and maize
+    Salt is now sealed: you 1, Belu 2, Chaska 7, Dorma 3 and Eshi 7.
+    Wool is now sealed: you 2, Belu 3, Chaska 6, Dorma 7 and Eshi 3.
+    Maize is now sealed: you 6, Belu 8 and Eshi 4.
+    You've promised 9 of your 16 ropes. As things stand: 15 trade - 9 labor = 6.
+    """)
+}
+
+test "a promise that leans on another bridge stays ordinary" {
+  first: List<Str> = ["done", "done", "give 2 to wool if others give the rest", "give 3 to salt"]
+  _ = expect_talks(0, first, """
+    > seal wool
+    Wool is now sealed: you 2, Belu 1, Chaska 4 and Eshi 10.
+    You've promised 5 of your 16 ropes. As things stand: 1 trade - 5 labor = -4.
+    > board
+    Wool bridge, worth 1 to you
+      |=================| 19 of 17 called in, SEALED
+      sealed   You     2 if others give 15
+      sealed   Belu    1 if Chaska and Eshi give 14
+      sealed   Chaska  4 if others give 13
+      called   Dorma   2 if others give 15 and Eshi gives 1 to Tin
+      sealed   Eshi   10 if others give 7 and Anqa gives 2 in all
+    > withdraw salt
+    You've promised 2 of your 16 ropes. As things stand: 1 trade - 2 labor = -1.
+    > board
+    Wool bridge, worth 1 to you
+      |=================| 19 of 17 called in, SEALED
+      sealed   You     2 if others give 15
+      sealed   Belu    1 if Chaska and Eshi give 14
+      sealed   Chaska  4 if others give 13
+      called   Dorma   2 if others give 15 and Eshi gives 1 to Tin
+      sealed   Eshi   10 if others give 7 and Anqa gives 2 in all
+    """)
+}
+
+test "a bridge can be sealed on the last turn" {
+  first: List<Str> = [
+    "done",
+    "done",
+    "done",
+    "done",
+    "done",
+    "give 8 to salt if others give the rest",
+    "give 2 to wool if others give the rest",
+  ]
+  var game = expect_talks(43, first, """
+    > seal wool
+    That leans on other bridges. Try: seal salt and wool
+    > seal salt
+    Salt is now sealed: you 8, Chaska 5 and Eshi 6.
+    You've promised 10 of your 16 ropes. As things stand: 15 trade - 10 labor = 5.
+    > seal wool
+    Wool is now sealed: you 2, Belu 5, Dorma 8 and Eshi 3.
+    You've promised 10 of your 16 ropes. As things stand: 15 trade - 10 labor = 5.
+    > withdraw wool
+    Wool is sealed.
+    """)
+  expect_true_ending(
+    (game.answer("done") else "").cut_text(ending_title).1 else "",
+    dealt_for(43),
+    game,
+  )
+}
+
+test "the prompts, the opening and help tell of sealing" {
+  (dealt, opening) = start(270)
+  var game = dealt
+  for shown in [opening, game.answer("help") else ""] {
+    expect shown.contains(
+      "take a promise back\n{"seal salt".pad_end(45)}shake hands on a supplied bridge\n"
+    )
+    expect shown.contains("waiting.\nSealing a bridge makes its promises final, yours included.")
+  }
+
+  expect game.prompt() == "Your turn: give, withdraw, seal, why, board or done?"
+  for _ in 1..rounds { game.type_line("done") }
+  expect game.prompt() == "Your LAST turn: give, withdraw, seal, why, board or done?"
+}

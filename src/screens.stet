@@ -1,6 +1,7 @@
 // The text that's shown during the talks. It's made from what's public and the player's own needs.
 import ./council { Council, rounds }
 import ./promises { Promise }
+import ./sealing { Refusal }
 import ./settlement { Settlement }
 import ./valley { Bridge, Needs, Village, stock }
 import ./wording
@@ -13,15 +14,15 @@ pub fn round_title(council: Council, player: Village) -> Text {
 
 pub fn prompt(council: Council) -> Text {
   turn = if council.round == rounds { "Your LAST turn" } else { "Your turn" }
-  "{turn}: give, withdraw, why, board or done?"
+  "{turn}: give, withdraw, seal, why, board or done?"
 }
 
 pub fn board(council: Council, player: Village, needs: Needs) -> Text {
   outcome = council.settlement()
   var lines = List<Text>()
   for bridge in Bridge.all {
-    lines.push(heading(outcome, bridge, needs))
-    lines.append(promise_rows(outcome, bridge, player))
+    lines.push(heading(outcome, bridge, needs, council.board.is_sealed(bridge)))
+    lines.append(promise_rows(outcome, council.board.sealed, bridge, player))
     lines.push("")
   }
 
@@ -29,7 +30,7 @@ pub fn board(council: Council, player: Village, needs: Needs) -> Text {
   lines.join("\n")
 }
 
-fn heading(outcome: Settlement, bridge: Bridge, needs: Needs) -> Text {
+fn heading(outcome: Settlement, bridge: Bridge, needs: Needs, is_sealed: Bool) -> Text {
   cost = outcome.cost(bridge)
   supplied = outcome.supplied(bridge)
   offered = outcome.offered(bridge)
@@ -38,18 +39,37 @@ fn heading(outcome: Settlement, bridge: Bridge, needs: Needs) -> Text {
   woven = min(supplied, cost)
   waiting = min(offered, cost) - woven
   span = "=".repeat(woven) + "-".repeat(waiting) + " ".repeat(cost - woven - waiting)
-  state = if outcome.is_built(bridge) { "SUPPLIED" } else { "{offered} offered" }
+  state = if is_sealed {
+    "SEALED"
+  } else if outcome.is_built(bridge) {
+    "SUPPLIED"
+  } else {
+    "{offered} offered"
+  }
+
   """
     {bridge.title} bridge, worth {needs[Int(bridge)]} to you
       |{span}| {supplied} of {cost} called in, {state}
     """
 }
 
-fn promise_rows(outcome: Settlement, bridge: Bridge, player: Village) -> List<Text> {
+fn promise_rows(
+  outcome: Settlement,
+  sealed: [Promise],
+  bridge: Bridge,
+  player: Village,
+) -> List<Text> {
   var rows = List<Text>()
   for village in Village.all {
     promise = outcome.promise(village, bridge) else continue
-    state = if outcome.is_called(village, bridge) { "called " } else { "waiting" }
+    state = if sealed.has(promise) {
+      "sealed "
+    } else if outcome.is_called(village, bridge) {
+      "called "
+    } else {
+      "waiting"
+    }
+
     name = if village == player { "You" } else { village.title }
     ropes = "{promise.ropes}".pad_start(2)
     start = "  {state}  {name.pad_end(6)} {ropes} "
@@ -77,6 +97,28 @@ pub fn receipt(outcome: Settlement, promise: Promise) -> Text {
   }
 
   "Your promise of {promise.ropes} to {promise.bridge.title} {state}."
+}
+
+// Lists a bridge's sealed promises.
+pub fn handshake(council: Council, bridge: Bridge, player: Village) -> Text {
+  shares = Village.all.filter_map(village => {
+    promise = try council.board.sealed_promise(village, bridge)
+    "{if village == player { "you" } else { village.title }} {promise.ropes}"
+  })
+
+  "{bridge.title} is now sealed: {wording.listed(shares)}."
+}
+
+pub fn refusal(reason: Refusal) -> Text {
+  match reason {
+    :sealed(bridge) => already_sealed(bridge)
+    :not_supplied(bridge) => "{bridge.title} isn't supplied."
+    :no_rope => "You have no rope called in for that."
+    :leans_on(bridges) => {
+      "That leans on other bridges. Try: seal {wording.listed(bridges.map(it => "{it.name}"))}"
+    }
+    :unsealable => "That leans on rope that can't be sealed."
+  }
 }
 
 pub fn already_sealed(bridge: Bridge) -> Text { "{bridge.title} is sealed." }
