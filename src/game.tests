@@ -123,7 +123,7 @@ test "until the ending, the rivals' needs show only through their own moves" (se
   var game = start(seed).0, twin = start(seed).0
   for village in player.neighbors() { twin.needs[Int(village)] = [99; 4] }
   for round in 1..=rounds {
-    for line in ["give 4 to salt", "board", "why salt", "withdraw salt", "help"] {
+    for line in ["give 4 to salt", "board", "why salt", "seal salt", "withdraw salt", "help"] {
       expect game.answer(line) == twin.answer(line)
     }
 
@@ -250,6 +250,7 @@ const ending_title = "=== The promises are called in ==="
 test "before the ending, nothing is printed but what's public and the player's own needs" (
   seed: u64,
   turns: Turns,
+  is_sealing: Bool,
 ) {
   set_time_limit(120s)
   (dealt, opening) = start(seed)
@@ -261,6 +262,11 @@ test "before the ending, nothing is printed but what's public and the player's o
     expect game.council == retelling.council and game.prompt() == screens.prompt(retelling.council)
     expect game.answer("board") == screens.board(retelling.council, player, retelling.own_needs)
     game.make_moves(moves)
+    if is_sealing {
+      game.bid(70, [])
+      for bridge in Bridge.all { game.try_sealing(bridge) }
+    }
+
     retelling.council.board = game.council.board
     reply = game.answer("done") else panic("done has a reply")
     (talks, revealed) = reply.cut_text(ending_title)
@@ -759,4 +765,113 @@ test "the prompts, the opening and help tell of sealing" {
   expect game.prompt() == "Your turn: give, withdraw, seal, why, board or done?"
   for _ in 1..rounds { game.type_line("done") }
   expect game.prompt() == "Your LAST turn: give, withdraw, seal, why, board or done?"
+}
+
+// Tries to seal a bridge, and takes the hint if there is one. Either way, the promises stay as they
+// were, and so do those that are called in.
+fn Game.try_sealing(edit self, bridge: Bridge) {
+  before = copy @council
+  var reply = @answer("seal {bridge.name}") else ""
+  if reply.cut_text("Try: ").1 is some(hint) {
+    expect @council == before
+    reply = @answer(hint) else ""
+    expect reply.contains("{bridge.title} is now sealed: ")
+  }
+
+  expect reply.contains(" is now sealed: ") == (@council != before)
+  expect @council.board.promises == before.board.promises
+  expect @council.settlement().called == before.settlement().called
+}
+
+// A village's score if nothing came of the talks but the sealed promises.
+fn Game.sealed_score(self, village: Village) -> Int {
+  sealed = @council.board.sealed
+  built = Bridge.all.filter(bridge => sealed.any(it => it.bridge == bridge))
+  built.sum(bridge => Int(@needs[Int(village)][Int(bridge)]))
+    - sealed.filter(it => it.giver == village).sum(it => it.ropes)
+}
+
+fn Game.expect_kept(self, sealed: [Promise]) {
+  outcome = @council.settlement()
+  for promise in sealed {
+    expect outcome.promise(promise.giver, promise.bridge) == promise
+    expect outcome.is_called(promise.giver, promise.bridge) and outcome.is_built(promise.bridge)
+  }
+
+  for village in Village.all { expect @council.board.total(village) <= 16 }
+}
+
+// The neighbor has nothing unsealed that offers a sealed bridge rope, or asks anyone to.
+fn Game.expect_moved_on(self, village: Village) {
+  board = @council.board
+  for promise in board.promises.filter(it => it.giver == village and not board.sealed.has(it)) {
+    expect not board.is_sealed(promise.bridge)
+    expect not promise.terms.any(term => term.bridge is some(it) and board.is_sealed(it))
+  }
+}
+
+// The player bids, seals what it can, and then tries to wreck it. Returns the finished game.
+fn played_with_seals(seed: u64) -> Game {
+  var game = start(seed).0, rng = random.new(seed), sealed = List<Promise>(), reply = ""
+  var floors = [0; 5]
+  while not game.is_over {
+    for bridge in Bridge.all { game.type_line("withdraw {bridge.name}") }
+    game.bid(40 + rng.below(50), [])
+    place = game.seat
+    for village in game.council.speakers[..place] {
+      floors[Int(village)] = game.sealed_score(village)
+    }
+
+    for bridge in Bridge.all {
+      if rng.below(3) > 0 { game.try_sealing(bridge) }
+      sealed.extend(game.council.board.sealed)
+    }
+
+    for village in game.council.speakers[place..] {
+      floors[Int(village)] = game.sealed_score(village)
+    }
+
+    for _ in 0..rng.below(4) {
+      bridge = Bridge.all[rng.below(4)]
+      game.type_line(draw_move(edit rng, bridge).line())
+      game.expect_kept(sealed)
+    }
+
+    reply = game.answer("done") else ""
+    game.expect_kept(sealed)
+    for at, village in game.council.speakers {
+      if at > place or (at < place and not game.is_over) { game.expect_moved_on(village) }
+    }
+  }
+
+  // A neighbor ends with no less than the bridges that were sealed by its last turn would leave it.
+  for village in player.neighbors() { expect game.scores()[Int(village)] >= floors[Int(village)] }
+  expect_true_ending(reply.cut_text(ending_title).1 else "", dealt_for(seed), game)
+  game
+}
+
+test "a sealed deal lasts to the end, and the neighbors go on to build other bridges" {
+  set_time_limit(120s)
+  var counts = Set<Int>(), built_beside = 0
+  for seed in 0..u64(200) {
+    game = played_with_seals(seed)
+    sealed = Bridge.all.count(bridge => game.council.board.is_sealed(bridge))
+    counts.add(sealed)
+    if 0 < sealed < game.council.settlement().built().size { built_beside += 1 }
+  }
+
+  expect [0, 1, 2, 3].all(count => counts.has(count)) and built_beside >= 20
+}
+
+test "with all four bridges sealed, the neighbors have nothing left to say" {
+  var game = start(270).0
+  game.council.costs = [17; 4]
+  for village in Village.all {
+    game.council.board.revise(village, bargains.as_promises(village, [4; 4]))
+  }
+
+  expect (game.answer("seal s w m t") else "").count(" is now sealed: you 4, Belu 4,") == 4
+  before = copy game.council.board
+  while not game.is_over { game.type_line("done") }
+  expect game.council.board.promises == before.promises
 }

@@ -23,6 +23,18 @@ expect_text 'The promises are called in'
 expect_text 'Your promise of 4 to Salt'
 expect_text 'The promises are called in'
 
+# Nor has the condition of a sealed promise, or a list of bridges.
+{
+  printf 'done\ndone\n'
+  awk 'BEGIN { printf "give 6 to salt if belu gives 1"
+               for (i = 0; i < 20000; i++) printf " and others give 1 in all"; print ""
+               printf "seal salt"
+               for (i = 0; i < 20000; i++) printf " and salt"; print "" }'
+  six_rounds
+} | "$PROGRAM" --seed 270 > out
+expect_text 'Salt is now sealed: you 6, Belu 4, Chaska 1 and Eshi 8.'
+expect_text 'is built, with 19 of 19 ropes.'
+
 # Input that can't be read, as a folder can't, exits with 2.
 code=0
 "$PROGRAM" --seed 1 < . > /dev/null 2> out || code=$?
