@@ -1,5 +1,8 @@
 // The board on which the villages post their promises.
-import ./promises { Promise, has_no_repeats, is_lookup, is_part, stands_alone, those_called_in }
+import ./parts {
+  filter_is_part, filter_keeps_part, is_part, narrower_filter_wins, part_of_part, part_sums_to_less,
+}
+import ./promises { Promise, has_no_repeats, is_lookup, stands_alone, those_called_in }
 import ./valley { Bridge, Village, stock }
 
 // `sealed` is those of the promises that are final.
@@ -24,6 +27,10 @@ pub data Sealed { bridge: Bridge }
 
 pub spec fn total_promised(promises: [Promise], village: Village) -> Int {
   promises.sum(promise => if promise.giver == village { promise.ropes } else { 0 })
+}
+
+pub spec fn total_for(promises: [Promise], bridge: Bridge) -> Int {
+  promises.sum(promise => if promise.bridge == bridge { promise.ropes } else { 0 })
 }
 
 pub fn Board.new() -> Board { Board {} }
@@ -59,6 +66,8 @@ pub fn Board.sealed_promise(self, giver: Village, bridge: Bridge) -> Promise? {
 }
 
 pub fn Board.sealed_ropes(self, bridge: Bridge) -> Int {
+  claim result == total_for(@sealed, bridge)
+
   @sealed.sum(promise => if promise.bridge == bridge { promise.ropes } else { 0 })
 }
 
@@ -110,6 +119,7 @@ pub fn Board.withdraw(edit self, giver: Village, bridge: Bridge) {
 
   if @sealed_promise(giver, bridge) is not none { fail Sealed { bridge } }
   proof others_are_kept(@promises, giver, bridge)
+  proof filter_keeps_part(@sealed, @promises, promise => not promise.is_for(giver, bridge))
   @promises.retain(promise => not promise.is_for(giver, bridge))
 }
 
@@ -132,6 +142,7 @@ pub fn Board.revise(edit self, giver: Village, promises: [Promise]) {
   }
 
   kept = @promises.filter(promise => promise.giver != giver or @sealed.has(promise))
+  proof revision_keeps(self, giver)
   var revised = Board { promises: kept, sealed: @sealed }
   for at, promise in promises {
     invariant revised.promises == @kept_from(giver) + promises[..at]
@@ -145,6 +156,21 @@ pub fn Board.revise(edit self, giver: Village, promises: [Promise]) {
     revised.post(promise)
   }
 
+  prove every village: Village {
+    revised.made_by(village)
+      == @kept_from(giver).filter(it => it.giver == village)
+        + promises.filter(it => it.giver == village)
+  } by {
+    filter_join(@kept_from(giver), promises, it => it.giver == village)
+  }
+
+  proof filter_all(promises, it => it.giver == giver)
+  prove every other: Village {
+    if other != giver { promises.filter(it => it.giver == other).size == 0 }
+  } by {
+    filter_none(promises, it => it.giver == other)
+  }
+
   self = revised
 }
 
@@ -153,9 +179,31 @@ pub fn Board.revise(edit self, giver: Village, promises: [Promise]) {
 pub fn Board.seal(edit self, bridges: [Bridge]) {
   claim @promises == old @promises
   claim every promise in old @sealed { @sealed.has(promise) }
+  claim every promise in @sealed { bridges.has(promise.bridge) or (old @sealed).has(promise) }
+  claim every bridge: Bridge { total_for(old @sealed, bridge) <= total_for(@sealed, bridge) }
 
   imagined = @promises.filter(promise => bridges.has(promise.bridge) or @sealed.has(promise))
-  @sealed = those_called_in(imagined)
+  called = those_called_in(imagined)
+
+  // What was sealed stands alone on the imagined board too, so it's called in there.
+  proof filter_keeps_part(
+    @sealed,
+    @promises,
+    promise => bridges.has(promise.bridge) or @sealed.has(promise),
+  )
+  prove every promise in @sealed { called.has(promise) }
+  proof filter_is_part(@promises, promise => bridges.has(promise.bridge) or @sealed.has(promise))
+  proof part_of_part(called, imagined, @promises)
+  proof filter_keeps_part(@sealed, @promises, promise => called.has(promise))
+  prove every bridge: Bridge { total_for(@sealed, bridge) <= total_for(called, bridge) } by {
+    part_sums_to_less(@sealed, called, promise => if promise.bridge == bridge {
+      promise.ropes
+    } else {
+      0
+    })
+  }
+
+  @sealed = called
 }
 
 // The promises that a village's revision leaves alone.
@@ -182,4 +230,44 @@ proof fn others_are_kept(promises: [Promise], giver: Village, bridge: Bridge) {
   if promises.size > 0 {
     others_are_kept(promises[..promises.size - 1], giver, bridge)
   }
+}
+
+proof fn revision_keeps(board: Board, giver: Village) {
+  spec kept = board.kept_from(giver)
+  claim is_part(board.sealed, kept)
+  claim kept.filter(promise => promise.giver == giver) == board.sealed_by(giver)
+  claim total_promised(kept, giver) == total_promised(board.sealed, giver)
+  claim every other: Village {
+    if other != giver {
+      kept.filter(promise => promise.giver == other) == board.made_by(other)
+    }
+  }
+
+  filter_keeps_part(
+    board.sealed,
+    board.promises,
+    promise => promise.giver != giver or board.sealed.has(promise),
+  )
+  own_are_sealed(board.promises, board.sealed, giver)
+  prove every other: Village {
+    if other != giver {
+      kept.filter(promise => promise.giver == other) == board.made_by(other)
+    }
+  } by {
+    narrower_filter_wins(
+      board.promises,
+      promise => promise.giver != giver or board.sealed.has(promise),
+      promise => promise.giver == other,
+    )
+  }
+}
+
+proof fn own_are_sealed(promises: [Promise], sealed: [Promise], giver: Village) {
+  spec kept = promises.filter(promise => promise.giver != giver or sealed.has(promise))
+  spec found = promises.filter(promise => sealed.has(promise))
+  claim kept.filter(promise => promise.giver == giver)
+    == found.filter(promise => promise.giver == giver)
+  claim total_promised(kept, giver) == total_promised(found, giver)
+
+  if promises.size > 0 { own_are_sealed(promises[..promises.size - 1], sealed, giver) }
 }

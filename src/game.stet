@@ -1,6 +1,6 @@
 // One game, from the deal to the ending. It takes the player's lines and returns the replies.
 import random
-import ./board { NotEnoughRope, Sealed, apart_from }
+import ./board { Board, NotEnoughRope, Sealed, apart_from }
 import ./commands
 import ./council { Council, rounds }
 import ./deal { deal }
@@ -10,7 +10,7 @@ import ./reasons
 import ./rivals { Rival, Temper }
 import ./screens
 import ./sealing
-import ./settlement { Settlement }
+import ./settlement { Settlement, part_is_called }
 import ./valley { Bridge, Costs, Needs, Village, stock }
 
 const player: Village = :anqa
@@ -55,6 +55,21 @@ pub type Game {
 }
   // The computer speaks for each of the player's neighbors, in the order of Village's cases.
   claim @rivals.size == 4 and every i in 0..4 { Int(@rivals[i].village) == i + 1 }
+
+  // Every sealed bridge is supplied by sealed rope alone.
+  claim sealing.are_seals_supplied(@council)
+
+// At any point in a game, and so at its end, all that's sealed would be called in and built.
+pub proof fn sealed_deals_hold(game: Game) {
+  spec outcome = game.council.settlement()
+  claim every promise in game.council.board.sealed {
+    outcome.promises.has(promise)
+      and outcome.is_called(promise.giver, promise.bridge)
+      and outcome.is_built(promise.bridge)
+  }
+
+  part_is_called(outcome, game.council.board.sealed)
+}
 
 pub spec fn Game.is_players_turn(self) -> Bool { @council.speakers.get(@seat) == player }
 
@@ -102,11 +117,26 @@ pub fn Game.answer(edit self, line: Str) -> Text? {
     @council.board.made_by(player) == (old @council).board.made_by(player)
   }
 
-  // A promise is posted as it was typed if the player has the rope, and else nothing changes.
-  // Neither that nor withdrawing one touches the player's promises for the other bridges.
+  // A sealed promise stays sealed, and only `seal` adds to them. That changes no promise.
+  claim every promise in (old @council).board.sealed { @council.board.sealed.has(promise) }
+  claim if asked is not some(:seal(_)) { @council.board.sealed == (old @council).board.sealed }
+  claim if asked is some(:seal(_)) { @council.board.promises == (old @council).board.promises }
+
+  // A seal that's refused changes nothing.
+  claim if asked is some(:seal(bridges)) {
+    if sealing.is_acceptable(old @council, player, bridges) {
+      every bridge in bridges { @council.board.is_sealed(bridge) }
+    } else {
+      identical(self, old self)
+    }
+  }
+
+  // A promise is posted as it was typed if its bridge isn't sealed and the player has the rope, and
+  // else nothing changes. Neither that nor withdrawing one touches the player's promises for the
+  // other bridges.
   spec posted = (old @council).board.promises
   claim if asked is some(:give(promise)) {
-    if promise.ropes <= (old @council).board.free_for(player, promise.bridge) {
+    if is_postable((old @council).board, promise) {
       @council.board.promises == apart_from(posted, player, promise.bridge) + [promise]
     } else {
       identical(self, old self)
@@ -114,17 +144,26 @@ pub fn Game.answer(edit self, line: Str) -> Text? {
   }
 
   claim if asked is some(:withdraw(bridge)) {
-    @council.board.promises == apart_from(posted, player, bridge)
+    if (old @council).board.sealed_promise(player, bridge) is none {
+      @council.board.promises == apart_from(posted, player, bridge)
+    } else {
+      identical(self, old self) and result == screens.already_sealed(bridge)
+    }
+  }
+
+  claim if asked is some(:give(promise)) and (old @council).board.is_sealed(promise.bridge) {
+    result == screens.already_sealed(promise.bridge)
   }
 
   // The reply to an accepted move tells what changed between the boards before and after it.
   spec was = (old @council).settlement()
-  claim if asked is some(:give(promise))
-      and promise.ropes <= (old @council).board.free_for(player, promise.bridge) {
+  claim if asked is some(:give(promise)) and is_postable((old @council).board, promise) {
     result == "{screens.receipt(@council.settlement(), promise)}\n{@aftermath(was, promise.bridge)}"
   }
 
-  claim if asked is some(:withdraw(bridge)) and was.promise(player, bridge) is not none {
+  claim if asked is some(:withdraw(bridge))
+      and was.promise(player, bridge) is not none
+      and (old @council).board.sealed_promise(player, bridge) is none {
     result == @aftermath(was, bridge)
   }
 
@@ -136,8 +175,8 @@ pub fn Game.answer(edit self, line: Str) -> Text? {
   // A line that only asks for something, or is blank or isn't understood, changes nothing.
   claim if asked is none | some(:why(_) | :board | :help) { identical(self, old self) }
 
-  // The player can try any number of promises without losing the turn or changing the valley.
-  claim if asked is some(:give(_) | :withdraw(_)) {
+  // The player can try any number of moves without losing the turn or changing the valley.
+  claim if asked is some(:give(_) | :withdraw(_) | :seal(_)) {
     identical(self, Game { ..old self, council: Council { ..old @council, board: @council.board } })
   }
 
@@ -177,6 +216,10 @@ pub fn Game.answer(edit self, line: Str) -> Text? {
   }
 }
 
+spec fn is_postable(board: Board, promise: Promise) -> Bool {
+  not board.is_sealed(promise.bridge) and promise.ropes <= board.free_for(player, promise.bridge)
+}
+
 // The command that a line gives, if any. Only claims use this.
 fn understood(line: Str, costs: Costs) -> commands.Command? {
   commands.parse(line, player, costs) catch _ { none }
@@ -206,6 +249,7 @@ fn Game.play_rivals(edit self) -> Text {
   require not @is_over
   claim @is_over or @is_players_turn()
   claim @needs == old @needs and @council.costs == (old @council).costs
+  claim @council.board.sealed == (old @council).board.sealed
 
   // The needs are revealed only once the last village has had its last turn. The ending is made
   // from those needs and the last board.
@@ -251,7 +295,8 @@ fn Game.play_rival(edit self, village: Village) -> List<Text> {
     == @council.board.sealed_by(village) + wishes((old @rivals)[Int(village) - 1], old @council)
   claim result == screens.turn((old @council).settlement(), @council.settlement(), village)
 
-  // A computer village changes no promises but its own.
+  // A computer village changes no promises but its own, and neither seals nor unseals any.
+  claim @council.board.sealed == (old @council).board.sealed
   claim every other: Village {
     if other != village {
       @council.board.made_by(other) == (old @council).board.made_by(other)

@@ -1,6 +1,7 @@
 // Promises of rope, and the rule that decides which of them are called in.
 //
 // A set of promises is written as one Bool for each promise in a list.
+import ./parts { filter_is_part, is_part }
 import ./valley { Bridge, Demand, Gift, Village }
 
 // These neighbors must give this many ropes between them, to one bridge or, if none, in all.
@@ -93,11 +94,6 @@ pub spec fn stands_alone(promises: [Promise]) -> Bool {
   }
 }
 
-// `part` is `whole` with some promises left out, and the rest in the same order.
-pub spec fn is_part(part: [Promise], whole: [Promise]) -> Bool {
-  part == whole.filter(promise => part.has(promise))
-}
-
 // A promise whose condition the largest set meets is in that set.
 pub proof fn met_promise_is_chosen(promises: [Promise], chosen: [Bool], at: Int) {
   require holds_together(promises, chosen), leaves_none_out(promises, chosen)
@@ -118,6 +114,47 @@ pub proof fn met_promise_is_chosen(promises: [Promise], chosen: [Bool], at: Int)
 
   // But no such set has a promise that the largest lacks.
   prove if holds_together(promises, larger) { is_within(larger, chosen) }
+}
+
+// Promises that stand alone are in the largest set, whatever other promises are there.
+pub proof fn part_is_chosen(promises: [Promise], chosen: [Bool], part: [Promise]) {
+  require leaves_none_out(promises, chosen), is_part(part, promises), stands_alone(part)
+  claim every i in 0..promises.size {
+    if part.has(promises[i]) { chosen.get(i) == true }
+  }
+
+  spec marks = promises.map(promise => part.has(promise))
+  prove every promise in part {
+    every term in promise.terms {
+      support(promises, marks, promise.giver, term, promises.size) >= term.ropes
+    }
+  } by {
+    support_is_sum(promises, marks, part, promise.giver, term, promises.size)
+  }
+
+  prove holds_together(promises, marks)
+}
+
+// It doesn't matter whether a set is written as Bools or as a list of its promises.
+proof fn support_is_sum(
+  promises: [Promise],
+  marks: [Bool],
+  part: [Promise],
+  asker: Village,
+  term: Term,
+  count: Int,
+) {
+  require 0 <= count <= promises.size and marks.size == promises.size
+  require every i in 0..promises.size { marks[i] == part.has(promises[i]) }
+  decreases count
+  claim support(promises, marks, asker, term, count)
+    == promises[..count]
+      .filter(promise => part.has(promise))
+      .sum(other => share(other, asker, term))
+
+  if count > 0 {
+    support_is_sum(promises, marks, part, asker, term, count - 1)
+  }
 }
 
 // How many ropes the chosen promises give toward one of `asker`'s terms.
@@ -176,7 +213,35 @@ pub fn call_in(promises: [Promise]) -> List<Bool> {
 // The same set, as a list of its promises.
 pub fn those_called_in(promises: [Promise]) -> List<Promise> {
   claim is_part(result, promises) and stands_alone(result)
+  claim every part: List<Promise> {
+    if is_part(part, promises) and stands_alone(part) {
+      every promise in part { result.has(promise) }
+    }
+  }
 
   called = call_in(promises)
-  promises.filter(promise => promise.is_met(promises, called))
+  found = promises.filter(promise => promise.is_met(promises, called))
+  prove found == promises.filter(promise => is_supported(promise, promises, called))
+  proof filter_is_part(promises, promise => is_supported(promise, promises, called))
+  prove every i in 0..promises.size { called[i] == found.has(promises[i]) } by {
+    met_promise_is_chosen(promises, called, i)
+  }
+
+  prove every promise in found {
+    every term in promise.terms {
+      found.sum(other => share(other, promise.giver, term)) >= term.ropes
+    }
+  } by {
+    support_is_sum(promises, called, found, promise.giver, term, promises.size)
+  }
+
+  prove every part: List<Promise> {
+    if is_part(part, promises) and stands_alone(part) {
+      every promise in part { found.has(promise) }
+    }
+  } by {
+    part_is_chosen(promises, called, part)
+  }
+
+  found
 }

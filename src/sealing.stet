@@ -1,5 +1,5 @@
 // When the player may make a deal final, and if not, why not.
-import ./board { Board }
+import ./board { total_for }
 import ./council { Council }
 import ./valley { Bridge, Village, bridge_sets }
 
@@ -12,14 +12,47 @@ pub type Refusal =
   | leans_on(List<Bridge>)
   | unsealable
 
+pub spec fn are_seals_supplied(council: Council) -> Bool {
+  every bridge: Bridge {
+    if council.board.is_sealed(bridge) {
+      total_for(council.board.sealed, bridge) >= council.costs[Int(bridge)]
+    }
+  }
+}
+
 // Seals the deal for these bridges, or fails with the first reason why it can't.
 pub fn seal(edit council: Council, player: Village, named: [Bridge]) {
+  claim fails == not is_acceptable(old council, player, named)
+  claim if fails { identical(council, old council) }
+
+  // Nothing changes but what's sealed, and what was sealed stays so.
+  claim identical(council, Council { ..old council, board: council.board })
+  claim council.board.promises == (old council).board.promises
+  claim every promise in (old council).board.sealed { council.board.sealed.has(promise) }
+
+  // Just the named bridges become sealed, and their sealed rope supplies them.
+  claim if succeeds {
+    every bridge: Bridge {
+      council.board.is_sealed(bridge)
+        == (named.has(bridge) or (old council).board.is_sealed(bridge))
+    }
+  }
+
+  claim if are_seals_supplied(old council) { are_seals_supplied(council) }
+
+  // The player can't bind its neighbors without binding itself.
+  claim if succeeds {
+    any promise in council.board.sealed {
+      promise.giver == player and not (old council).board.sealed.has(promise)
+    }
+  }
+
   if not is_acceptable(council, player, named) { fail refusal(council, player, named) }
   council.board.seal(named)
 }
 
 // A deal has to supply its bridges by itself, and the player has to be a party to it.
-fn is_acceptable(council: Council, player: Village, named: [Bridge]) -> Bool {
+pub fn is_acceptable(council: Council, player: Village, named: [Bridge]) -> Bool {
   if named.any(bridge => council.board.is_sealed(bridge)) { return false }
   var board = council.board
   board.seal(named)

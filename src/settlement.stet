@@ -1,8 +1,9 @@
 // What comes of a board: who owes what, which bridges are built, and who wins.
-import ./board { Board, total_promised }
+import ./board { Board, total_for, total_promised }
+import ./parts { is_part }
 import ./promises {
   Promise, Term, call_in, has_no_repeats, holds_together, is_lookup, is_supported, leaves_none_out,
-  met_promise_is_chosen, support,
+  met_promise_is_chosen, part_is_chosen, stands_alone, support,
 }
 import ./valley { Bridge, Costs, Needs, Village, stock }
 
@@ -129,6 +130,15 @@ proof fn support_is_supplied(outcome: Settlement, at: Size, term: Term, count: I
     <= outcome.ropes_called(count, it => it.bridge == promise.bridge)
 
   if count > 0 { support_is_supplied(outcome, at, term, count - 1) }
+}
+
+// Promises that stand alone are called in, and their bridges get all of their rope.
+pub proof fn part_is_called(outcome: Settlement, part: [Promise]) {
+  require is_part(part, outcome.promises), stands_alone(part)
+  claim every promise in part { outcome.is_called(promise.giver, promise.bridge) }
+  claim every bridge: Bridge { total_for(part, bridge) <= outcome.supplied(bridge) }
+
+  part_is_chosen(outcome.promises, outcome.called, part)
 }
 
 pub fn Settlement.trade(self, needs: Needs) -> Int {
