@@ -36,8 +36,9 @@ pub fn Rival.speak(edit self, council: Council) -> List<Promise> {
   claim has_no_repeats(result)
   claim total_promised(council.board.sealed, @village) + total_promised(result, @village) <= stock
 
-  // It offers no rope to a sealed bridge.
+  // It offers no rope to a sealed bridge, and asks nobody to.
   claim every promise in result { not council.board.is_sealed(promise.bridge) }
+  claim every promise in result { asks_nothing_sealed(council, promise) }
 
   var prices: Ropes = [0; 4]
   for bridge in Bridge.all { prices[Int(bridge)] = @price(bridge, council.round) }
@@ -51,11 +52,18 @@ pub fn Rival.speak(edit self, council: Council) -> List<Promise> {
   })
 }
 
+spec fn asks_nothing_sealed(council: Council, promise: Promise) -> Bool {
+  every term in promise.terms {
+    if term.bridge is some(bridge) { not council.board.is_sealed(bridge) }
+  }
+}
+
 // Changes a promise's plain, safe condition to suit the village's temper.
 fn Rival.with_demands(self, council: Council, take promise: Promise, bargain: Bargain) -> Promise {
   proved require can_give(council.board, @village, bargain.gifts)
   proved require not council.board.is_sealed(promise.bridge)
   claim result == Promise { ..old promise, terms: result.terms }
+  claim if asks_nothing_sealed(council, old promise) { asks_nothing_sealed(council, result) }
 
   is_last = council.round == rounds
   match @temper {

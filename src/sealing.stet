@@ -61,6 +61,11 @@ pub fn is_acceptable(council: Council, player: Village, named: [Bridge]) -> Bool
 }
 
 fn refusal(council: Council, player: Village, named: [Bridge]) -> Refusal {
+  // A hint keeps the bridges that were named, and taking it always works.
+  claim if result is :leans_on(wider) {
+    is_acceptable(council, player, wider) and every bridge in named { wider.has(bridge) }
+  }
+
   if Bridge.all.first_where(it => named.has(it) and council.board.is_sealed(it)) is some(bridge) {
     return :sealed(bridge)
   }
