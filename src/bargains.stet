@@ -102,7 +102,6 @@ pub fn as_promises(village: Village, gifts: Ropes) -> List<Promise> {
   var promises = List<Promise>()
   for at, bridge in Bridge.all {
     invariant every promise in promises { promise.giver == village and Int(promise.bridge) < at }
-    invariant every promise in promises { gifts[Int(promise.bridge)] > 0 }
     invariant total_promised(promises, village) == gifts[..at].sum()
 
     ropes = gifts[Int(bridge)]

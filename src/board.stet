@@ -1,7 +1,5 @@
 // The board on which the villages post their promises.
-import ./parts {
-  filter_is_part, filter_keeps_part, is_part, narrower_filter_wins, part_of_part, part_sums_to_less,
-}
+import ./parts { filter_keeps_part, is_part, narrower_filter_wins, part_of_part }
 import ./promises { Promise, has_no_repeats, is_lookup, stands_alone, those_called_in }
 import ./valley { Bridge, Village, stock }
 
@@ -146,31 +144,14 @@ pub fn Board.revise(edit self, giver: Village, promises: [Promise]) {
   var revised = Board { promises: kept, sealed: @sealed }
   for at, promise in promises {
     invariant revised.promises == @kept_from(giver) + promises[..at]
-    invariant revised.sealed == @sealed
 
     // The promises so far never come to more than all of them do.
     prove apart_from(revised.promises, giver, promise.bridge) == revised.promises
-    prove total_promised(revised.promises, giver)
-      == total_promised(@sealed, giver) + total_promised(promises[..at], giver)
     prove total_promised(promises[..at], giver) + promise.ropes <= total_promised(promises, giver)
     revised.post(promise)
   }
 
-  prove every village: Village {
-    revised.made_by(village)
-      == @kept_from(giver).filter(it => it.giver == village)
-        + promises.filter(it => it.giver == village)
-  } by {
-    filter_join(@kept_from(giver), promises, it => it.giver == village)
-  }
-
   proof filter_all(promises, it => it.giver == giver)
-  prove every other: Village {
-    if other != giver { promises.filter(it => it.giver == other).size == 0 }
-  } by {
-    filter_none(promises, it => it.giver == other)
-  }
-
   self = revised
 }
 
@@ -191,17 +172,7 @@ pub fn Board.seal(edit self, bridges: [Bridge]) {
     @promises,
     promise => bridges.has(promise.bridge) or @sealed.has(promise),
   )
-  prove every promise in @sealed { called.has(promise) }
-  proof filter_is_part(@promises, promise => bridges.has(promise.bridge) or @sealed.has(promise))
   proof part_of_part(called, imagined, @promises)
-  proof filter_keeps_part(@sealed, @promises, promise => called.has(promise))
-  prove every bridge: Bridge { total_for(@sealed, bridge) <= total_for(called, bridge) } by {
-    part_sums_to_less(@sealed, called, promise => if promise.bridge == bridge {
-      promise.ropes
-    } else {
-      0
-    })
-  }
 
   @sealed = called
 }

@@ -5,13 +5,6 @@ pub spec fn is_part<T: Exact>(part: [T], whole: [T]) -> Bool {
   part == whole.filter(item => part.has(item))
 }
 
-pub proof fn filter_is_part<T: Exact>(whole: [T], keeps: fn(T) -> Bool) {
-  claim is_part(whole.filter(keeps), whole)
-
-  spec part = whole.filter(keeps)
-  filter_same(whole, keeps, item => part.has(item))
-}
-
 pub proof fn filter_keeps_part<T: Exact>(part: [T], whole: [T], keeps: fn(T) -> Bool) {
   require is_part(part, whole), every item in part { keeps(item) }
   claim is_part(part, whole.filter(keeps))
@@ -38,11 +31,4 @@ pub proof fn narrower_filter_wins<T: Exact>(
   claim items.filter(wide).filter(narrow) == items.filter(narrow)
 
   if items.size > 0 { narrower_filter_wins(items[..items.size - 1], wide, narrow) }
-}
-
-pub proof fn part_sums_to_less<T: Exact>(part: [T], whole: [T], amount: fn(T) -> Int) {
-  require is_part(part, whole), every item in whole { amount(item) >= 0 }
-  claim part.sum(amount) <= whole.sum(amount)
-
-  filter_sum(whole, item => part.has(item), amount)
 }

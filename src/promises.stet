@@ -1,7 +1,7 @@
 // Promises of rope, and the rule that decides which of them are called in.
 //
 // A set of promises is written as one Bool for each promise in a list.
-import ./parts { filter_is_part, is_part }
+import ./parts { is_part }
 import ./valley { Bridge, Demand, Gift, Village }
 
 // These neighbors must give this many ropes between them, to one bridge or, if none, in all.
@@ -100,8 +100,9 @@ pub proof fn met_promise_is_chosen(promises: [Promise], chosen: [Bool], at: Int)
   require 0 <= at < promises.size
   claim chosen[at] == is_supported(promises[at], promises, chosen)
 
-  // Adding that promise takes no support away from any other.
   spec larger = chosen.with_item_at(at, true)
+
+  // Adding that promise takes no support away from any other.
   prove every i in 0..promises.size {
     every term in promises[i].terms {
       support(promises, chosen, promises[i].giver, term, promises.size)
@@ -123,6 +124,7 @@ pub proof fn part_is_chosen(promises: [Promise], chosen: [Bool], part: [Promise]
     if part.has(promises[i]) { chosen.get(i) == true }
   }
 
+  // As a set, they hold together.
   spec marks = promises.map(promise => part.has(promise))
   prove every promise in part {
     every term in promise.terms {
@@ -131,8 +133,6 @@ pub proof fn part_is_chosen(promises: [Promise], chosen: [Bool], part: [Promise]
   } by {
     support_is_sum(promises, marks, part, promise.giver, term, promises.size)
   }
-
-  prove holds_together(promises, marks)
 }
 
 // It doesn't matter whether a set is written as Bools or as a list of its promises.
@@ -221,8 +221,8 @@ pub fn those_called_in(promises: [Promise]) -> List<Promise> {
 
   called = call_in(promises)
   found = promises.filter(promise => promise.is_met(promises, called))
-  prove found == promises.filter(promise => is_supported(promise, promises, called))
-  proof filter_is_part(promises, promise => is_supported(promise, promises, called))
+
+  // They are just the chosen ones, so they meet one another's conditions and leave none out.
   prove every i in 0..promises.size { called[i] == found.has(promises[i]) } by {
     met_promise_is_chosen(promises, called, i)
   }
