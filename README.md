@@ -22,6 +22,7 @@ that's called in. The best score wins, but if no bridge is built, nobody does.
 | `give 2 to tin if eshi gives 5 to wool` | trade one bridge for another |
 | `give 2 to tin if eshi gives 9 in all` | count a neighbor's rope for any bridge |
 | `withdraw salt` | take a promise back |
+| `seal salt`, `seal salt, wool and tin` | shake hands on supplied bridges, and make their promises final |
 | `why salt` | see the order in which its promises fall away |
 | `done` | end your turn |
 | `board`, `help`, `quit` | see the board or the rules, or leave |
@@ -48,6 +49,15 @@ A move can also set off your own promises for the other bridges. Had you first t
 But could you get Salt for less? Your neighbors are wondering the same. One is eager, one miserly,
 one proud and one shrewd, and you learn who was which, and what they needed, at the end.
 
+Or settle now, before anyone backs out, with `seal salt`:
+
+    Salt is now sealed: you 6, Belu 4, Chaska 1 and Eshi 8.
+
+Those promises are final, yours included, so Salt will be built. Everyone haggles on for the other
+bridges with the rope that they have left. Only you can seal, and only a deal that you have rope in.
+It has to stand alone, with no help but from what's already sealed. If it leans on other bridges
+that could be sealed with it, you're told which to name.
+
 ## What's proved
 
 For any board:
@@ -56,16 +66,18 @@ For any board:
   for that set always ends.
 - Asked whether one promise is called in, the settlement says yes just when it's in that set, which
   is just when its condition is met. Printing that as "called", "waiting" or a gift is only tested.
-- No village has promised, or owes, more rope than it has.
+- No village has promised, or owes, more rope than it has, sealed and unsealed together.
+- Every sealed promise is on the board, and other sealed promises meet its condition.
 - A bridge is built exactly when the rope that's called in for it reaches its cost.
 - If your condition asks for all the rest of a bridge's rope, that promise is never called in for a
   bridge that isn't built. Reading the words "the rest" is only tested.
 - A score is the worth of the built bridges minus the rope that's owed.
 - There's a winner just when a bridge is built, and then the winners are the villages with the best
   score. The ending closes with "No bridge is built, and nobody wins." just when none is built.
-- Posting a promise, or revising all of a village's, is refused just when the village lacks the
-  rope, and then nothing changes. Otherwise the village ends up with what it asked for. Neither
-  that nor withdrawing touches another village's promises.
+- Posting a promise is refused just when its bridge is sealed or the village lacks the rope.
+  Revising all of a village's unsealed promises is refused just when it lacks the rope, and
+  withdrawing one just when it's sealed. Then nothing changes. Otherwise the village ends up with
+  what it asked for, beside its sealed promises. None of these touches another village's promises.
 
 For any game:
 - No line that you type, and no computer village's turn, can crash it. That leaves out running out
@@ -73,11 +85,19 @@ For any game:
 - Only your `give` and `withdraw` change your promises. Each changes just your promise for the
   bridge that it names, and doesn't end your turn. `why`, `board`, `help`, a promise that's refused
   and a line that isn't understood change nothing. Which command a line stands for is only tested.
+- A sealed promise never changes. At every point, and so at the end, it's called in and its bridge
+  is built.
+- Only your `seal` seals anything. It changes no promise, and so nothing that's called in, and
+  doesn't end your turn. If it's refused, nothing changes. If it's accepted, just the bridges that
+  you named become sealed, and so does a promise of yours that wasn't before.
+- The bridges in a `Try: seal …` hint include those that you named, and would be accepted. Printing
+  them is only tested.
 - When your `give` or `withdraw` changes whether one of your promises for another bridge is called
   in, the reply says so, with the right ropes, bridge and direction. No such line is made for a
   promise that didn't change. The order and place of those lines, and that nothing else in a reply
   says the same, are only tested.
 - A computer village changes only its own promises, and never asks to promise more rope than it has.
+  After its turn, none of its unsealed promises is for a sealed bridge, or asks for rope for one.
 - The reply to any line but `done` is the same whatever your neighbors need.
 - A computer village's move depends only on what it holds itself and on what's public, and the
   account of that move is made from the settlements before and after it. That it's dealt only its
@@ -95,7 +115,10 @@ For any game:
   is shown, though, and playing it to its end elsewhere reveals them.
 - That the ending's bridges, needs, gifts, scores and winners agree with the deal and the last
   board. A test works them out afresh for whole games.
-- That a computer village's last promises risk no loss, and make no new demand of a named neighbor.
+- Which seals are accepted, just which promises they take, the reason for a refusal, and that a hint
+  adds the fewest and earliest bridges. 9,000 drawn seals are compared with a plain model.
+- That a computer village's last promises never risk leaving it with less than the bridges sealed by
+  then would, which is 0 if there are none, and make no new demand of a named neighbor.
 - That careful play wins more often than idling, bluffing or overpaying.
 - Reading what you type, the wording of all that's printed, the draw of turns and tempers, and the
   exit codes.
