@@ -249,6 +249,7 @@ fn Game.play_rivals(edit self) -> Text {
   require not @is_over
   claim @is_over or @is_players_turn()
   claim @needs == old @needs and @council.costs == (old @council).costs
+  claim @council.board.made_by(player) == (old @council).board.made_by(player)
   claim @council.board.sealed == (old @council).board.sealed
 
   // The needs are revealed only once the last village has had its last turn. The ending is made
