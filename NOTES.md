@@ -1,7 +1,9 @@
 # Notes
 
 ## Open questions
-None.
+- What should `undo` do after a `seal`? Its ticket doesn't say, and taking back a sealed promise
+  would break rule 10. For now it stops at a move whose promise is sealed, with `Nothing to undo.`
+  It could instead skip that move, but then an older promise might need rope that's now sealed.
 
 ## Rules that must always hold
 1. My promise is called in only if other promises that are called in meet its condition.
@@ -11,14 +13,17 @@ None.
 5. My score is my trade over the built bridges minus the ropes that I owe.
 6. Nobody can change my promises but me, and a promise that's refused changes nothing.
 7. No village sees another's needs before the game ends, and its luck has no link to them.
-8. When my `give` or `withdraw` changes whether another of my promises is called in, the reply says
-   so, and it never says so otherwise.
+8. When my `give`, `withdraw` or `undo` changes whether another of my promises is called in, the
+   reply says so, and it never says so otherwise.
 9. A game has a winner just when a bridge is built, and then the winners are the villages with the
    best score.
 10. A sealed promise never changes, and other sealed promises always meet its condition. So it's
     called in at the end, and every sealed bridge is built, whatever anyone does afterwards.
 11. Sealing changes nobody's ropes or conditions, nor what's called in. A refused `seal` changes
     nothing.
+12. A move followed at once by `undo` leaves no trace. The rest of the game goes just as if I'd typed
+    neither.
+13. `undo` never changes a neighbor's promise, and never takes back a move from an earlier turn.
 
 ## Other rules
 - Rope that's called in costs labor, even if its bridge falls short or has rope to spare.
@@ -35,6 +40,15 @@ None.
   changed gets a line: `Your promise of 5 to Tin would now be called in.` or `… is now waiting.`
   These come after any starred lines and before `You've promised`, in the order Salt, Wool, Maize,
   Tin.
+- A move is a `give` or `withdraw` that was accepted, even one that repeats a promise. Each `undo`
+  takes back my latest move of this turn that's still standing, and there's no redo. It costs
+  nothing, works in any round, and doesn't end my turn.
+- `undo` replies `You take back your last move for Salt.`, and then as an accepted `give` or
+  `withdraw` that put things back would. If it can take nothing back, it replies `Nothing to undo.`
+  and changes nothing.
+- `seal` isn't a move, and can't be undone. Once a move's promise is sealed, `undo` can't take back
+  that move, even if it was a repeat, or any before it. It still takes back those after it.
+- `undo` puts back an unsealed promise of mine even if its bridge is sealed, where `give` couldn't.
 - The order of the turns is drawn once for each game. Nothing but a sealed promise is final until
   the last turn of the last round.
 - Only I can seal. It costs nothing, works in any round, and doesn't end my turn.
