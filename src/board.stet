@@ -23,6 +23,10 @@ pub data NotEnoughRope { free: Int }
 
 pub data Sealed { bridge: Bridge }
 
+// A village's promise for a bridge, if it has one, and that promise's place among the board's. The
+// place matters because `why` gives its reasons in that order.
+pub data Slot { giver: Village, bridge: Bridge, promise: Promise? = none, at: Size = 0 }
+
 pub spec fn total_promised(promises: [Promise], village: Village) -> Int {
   promises.sum(promise => if promise.giver == village { promise.ropes } else { 0 })
 }
@@ -119,6 +123,17 @@ pub fn Board.withdraw(edit self, giver: Village, bridge: Bridge) {
   proof others_are_kept(@promises, giver, bridge)
   proof filter_keeps_part(@sealed, @promises, promise => not promise.is_for(giver, bridge))
   @promises.retain(promise => not promise.is_for(giver, bridge))
+}
+
+pub fn Board.slot(self, giver: Village, bridge: Bridge) -> Slot {
+  at = @promises.find_where(it => it.is_for(giver, bridge)) else return Slot { giver, bridge }
+  Slot { giver, bridge, promise: @promises[at], at }
+}
+
+// Puts a slot back as it was. Any later changes to the other slots have to be taken back first.
+pub fn Board.restore(edit self, slot: Slot) {
+  @withdraw(slot.giver, slot.bridge)
+  if slot.promise is some(promise) { @promises.insert(slot.at, promise) }
 }
 
 // Replaces all of one village's promises but the sealed ones.

@@ -102,3 +102,35 @@ test "a revision keeps the sealed promises, and has only the rope that they leav
   board.revise(:dorma, [])
   expect board.promises == with_salt_sealed().sealed + [wool]
 }
+
+test "a slot goes back to its promise and its place, or to none" {
+  var board = with_salt_sealed()
+  giver = each(Village.belu, :eshi)
+  slot = board.slot(giver, :tin)
+  if each(true, false) {
+    board.post(Promise { giver, bridge: :tin, ropes: 7 })
+  } else {
+    board.withdraw(giver, :tin)
+  }
+
+  board.restore(slot)
+  expect board == with_salt_sealed()
+}
+
+test "an ordinary promise can be put back beside sealed ones" {
+  var board = with_salt_sealed()
+  slot = board.slot(:dorma, :salt)
+  board.withdraw(:dorma, :salt)
+  board.restore(slot)
+  expect board == with_salt_sealed()
+}
+
+test "a slot can't be put back once its new promise is sealed" {
+  var board = with_salt_sealed()
+  slot = board.slot(:belu, :tin)
+  board.post(Promise { giver: :belu, bridge: :tin, ropes: 7 })
+  board.seal([:tin])
+  before = copy board
+  expect board.restore(slot) fails Sealed { bridge: :tin }
+  expect board == before
+}
