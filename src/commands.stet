@@ -6,6 +6,7 @@ import ./valley { Bridge, Costs, Demand, Gift, Village, neighbors_stock, stock }
 pub type Command =
   | give(Promise)
   | withdraw(Bridge)
+  | undo
   | seal(List<Bridge>)
   | why(Bridge)
   | board
@@ -27,6 +28,7 @@ pub fn parse(line: Str, player: Village, costs: Costs) -> Command? {
   command: Command = match verb {
     "give" => :give(words.promise(player, costs))
     "withdraw" => :withdraw(words.bridge())
+    "undo" => :undo
     "seal" => :seal(words.bridges())
     "why" => :why(words.bridge())
     "board" => :board

@@ -36,6 +36,7 @@ test "the simple commands" {
   expect terms_of("give 16 to tin").is_empty()
   expect read_line("withdraw maize") == :withdraw(:maize)
   expect read_line("why tin") == :why(:tin)
+  expect read_line("UNDO,") == :undo
   expect read_line("DONE") == :done
   expect read_line("  ") is none
 }
@@ -67,6 +68,7 @@ test "any start of a name will do, in any case" {
 
 test "a mistake is named" {
   expect complaint("build") == "That isn't a command. Type help to see them."
+  expect complaint("undo salt") == `Expected the end of the line, but found "salt".`
   expect complaint("give 17 salt") == `Expected a number of ropes from 1 to 16, but found "17".`
   expect complaint("give 0 salt") == `Expected a number of ropes from 1 to 16, but found "0".`
   expect complaint("give 3") == "Expected a bridge (salt, wool, maize or tin), but the line ended."

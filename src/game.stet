@@ -1,6 +1,6 @@
 // One game, from the deal to the ending. It takes the player's lines and returns the replies.
 import random
-import ./board { Board, NotEnoughRope, Sealed, apart_from }
+import ./board { Board, NotEnoughRope, Sealed, Slot, apart_from }
 import ./commands
 import ./council { Council, rounds }
 import ./deal { deal }
@@ -35,6 +35,7 @@ const usage = """
   give 2 to tin if eshi gives 5 to wool        trade one bridge for another
   give 2 to tin if eshi gives 9 in all         count rope for any bridge
   withdraw salt                                take a promise back
+  undo                                         take back your last move
   seal salt                                    shake hands on a supplied bridge
   why salt                                     see why its promises are waiting
   done                                         end your turn
@@ -46,11 +47,14 @@ const usage = """
   Sealing a bridge makes its promises final, yours included.
   """
 
+const nothing_to_undo = "Nothing to undo."
+
 pub type Game {
   council: Council,
   needs: [Needs; 5],
   rivals: List<Rival>,
-  seat: Size = 0,  // whose turn it is, among the council's speakers
+  seat: Size = 0,             // whose turn it is, among the council's speakers
+  replaced: List<Slot> = [],  // what each of the player's moves replaced this turn, latest last
   pub readonly is_over: Bool = false,
 }
   // The computer speaks for each of the player's neighbors, in the order of Village's cases.
@@ -184,6 +188,7 @@ pub fn Game.answer(edit self, line: Str) -> Text? {
   before = @council.settlement()
   match try command {
     :give(promise) => {
+      slot = @council.board.slot(player, promise.bridge)
       @council.board.post(promise) catch e {
         return match e {
           Sealed(it) => screens.already_sealed(it.bridge)
@@ -192,13 +197,17 @@ pub fn Game.answer(edit self, line: Str) -> Text? {
         }
       }
 
+      @replaced.push(slot)
       "{screens.receipt(@council.settlement(), promise)}\n{@aftermath(before, promise.bridge)}"
     }
     :withdraw(bridge) => {
       if before.promise(player, bridge) is none { return "You have no promise for {bridge.title}." }
+      slot = @council.board.slot(player, bridge)
       @council.board.withdraw(player, bridge) catch _ { return screens.already_sealed(bridge) }
+      @replaced.push(slot)
       @aftermath(before, bridge)
     }
+    :undo => @undo(before)
     :seal(bridges) => {
       sealing.seal(edit @council, player, bridges) catch e { return screens.refusal(e) }
       var lines = bridges.map(bridge => screens.handshake(@council, bridge, player))
@@ -208,12 +217,28 @@ pub fn Game.answer(edit self, line: Str) -> Text? {
     :why(bridge) => reasons.explain(before, bridge)
     :board => @board_screen()
     :done => {
+      @replaced.clear()
       @seat += 1
       @play_rivals()
     }
     :help => "{rules}\n\n{usage}"
     :quit => @leave()
   }
+}
+
+// Takes back the player's latest move of this turn, unless the promise that it made is now sealed.
+fn Game.undo(edit self, before: Settlement) -> Text {
+  slot = @replaced.last() else return nothing_to_undo
+  @council.board.restore(slot) catch _ { return nothing_to_undo }
+  _ = @replaced.pop()
+  @undo_reply(before, slot)
+}
+
+fn Game.undo_reply(self, before: Settlement, slot: Slot) -> Text {
+  heading = "You take back your last move for {slot.bridge.title}."
+  news = @aftermath(before, slot.bridge)
+  promise = slot.promise else return "{heading}\n{news}"
+  "{heading}\n{screens.receipt(@council.settlement(), promise)}\n{news}"
 }
 
 spec fn is_postable(board: Board, promise: Promise) -> Bool {

@@ -757,7 +757,7 @@ test "the prompts, the opening and help tell of sealing" {
   var game = dealt
   for shown in [opening, game.answer("help") else ""] {
     expect shown.contains(
-      "take a promise back\n{"seal salt".pad_end(45)}shake hands on a supplied bridge\n"
+      "take back your last move\n{"seal salt".pad_end(45)}shake hands on a supplied bridge\n"
     )
     expect shown.contains("waiting.\nSealing a bridge makes its promises final, yours included.")
   }
@@ -874,4 +874,218 @@ test "with all four bridges sealed, the neighbors have nothing left to say" {
   before = copy game.council.board
   while not game.is_over { game.type_line("done") }
   expect game.council.board.promises == before.promises
+}
+
+test "the opening and help tell of undo" {
+  (dealt, opening) = start(270)
+  var game = dealt
+  for shown in [opening, game.answer("help") else ""] {
+    expect shown.contains("take a promise back\n{"undo".pad_end(45)}take back your last move\n")
+  }
+}
+
+test "undo takes back a new promise, and there's no redo" {
+  _ = expect_talks(270, [], "> undo\nNothing to undo.")
+  first: List<Str> = ["undo", "done", "done"]
+  _ = expect_talks(270, first, """
+    > give 6 to salt if others give the rest
+    Your promise of 6 to Salt would be called in.
+      * Salt: That triggers Belu, Chaska and Eshi. It's supplied!
+    You've promised 6 of your 16 ropes. As things stand: 9 trade - 6 labor = 3.
+    > undo
+    You take back your last move for Salt.
+      * Salt: That unravels Belu, Chaska and Eshi. It falls short!
+    You've promised 0 of your 16 ropes. As things stand: 0 trade - 0 labor = 0.
+    > undo
+    Nothing to undo.
+    > board
+    Salt bridge, worth 9 to you
+      |-------------      | 0 of 19 called in, 13 offered
+      waiting  Belu    4 if others give 15
+      waiting  Chaska  1 if others give 18 and Anqa gives 6 in all
+      waiting  Eshi    8 if others give 11
+    """)
+}
+
+test "each undo goes one move further back, and a repeat is a move" {
+  first: List<Str> = [
+    "done",
+    "done",
+    "give 6 to salt if others give the rest",
+    "give 5 to salt if others give the rest",
+  ]
+  _ = expect_talks(270, first, """
+    > undo
+    You take back your last move for Salt.
+    Your promise of 6 to Salt would be called in.
+      * Salt: That triggers Belu, Chaska and Eshi. It's supplied!
+    You've promised 6 of your 16 ropes. As things stand: 9 trade - 6 labor = 3.
+    > give 2 to wool
+    Your promise of 2 to Wool would be called in.
+    You've promised 8 of your 16 ropes. As things stand: 9 trade - 8 labor = 1.
+    > give 2 to wool
+    Your promise of 2 to Wool would be called in.
+    You've promised 8 of your 16 ropes. As things stand: 9 trade - 8 labor = 1.
+    > undo
+    You take back your last move for Wool.
+    Your promise of 2 to Wool would be called in.
+    You've promised 8 of your 16 ropes. As things stand: 9 trade - 8 labor = 1.
+    > undo
+    You take back your last move for Wool.
+    You've promised 6 of your 16 ropes. As things stand: 9 trade - 6 labor = 3.
+    > undo
+    You take back your last move for Salt.
+      * Salt: That unravels Belu, Chaska and Eshi. It falls short!
+    You've promised 0 of your 16 ropes. As things stand: 0 trade - 0 labor = 0.
+    > undo
+    Nothing to undo.
+    """)
+}
+
+test "undo tells of the player's other promises that it changes" {
+  first: List<Str> = [
+    "done",
+    "done",
+    "give 7 to salt if others give the rest",
+    "give 4 to maize if others give the rest",
+    "give 2 to tin if others give the rest",
+    "withdraw tin",
+  ]
+  _ = expect_talks(21, first, """
+    > undo
+    You take back your last move for Tin.
+    Your promise of 2 to Tin would be called in.
+      * Salt: That triggers Belu, Chaska and Dorma. It's supplied!
+      * Maize: That triggers Belu, Chaska, Dorma and Eshi. It's supplied!
+      * Tin: That triggers Belu, Chaska, Dorma and Eshi. It's supplied!
+    Your promise of 7 to Salt would now be called in.
+    Your promise of 4 to Maize would now be called in.
+    You've promised 13 of your 16 ropes. As things stand: 15 trade - 13 labor = 2.
+    > undo
+    You take back your last move for Tin.
+      * Salt: That unravels Belu, Chaska and Dorma. It falls short!
+      * Maize: That unravels Belu, Chaska, Dorma and Eshi. It falls short!
+      * Tin: That unravels Belu, Chaska, Dorma and Eshi. It falls short!
+    Your promise of 7 to Salt is now waiting.
+    Your promise of 4 to Maize is now waiting.
+    You've promised 11 of your 16 ropes. As things stand: 0 trade - 0 labor = 0.
+    > why salt
+    Start with every promise on the board, and let the unmet ones fall.
+      1. Dorma's 6 falls: "Chaska gives 5 to Tin" is 5 short.
+      2. Chaska's 4 falls: "others give 16" is 6 short.
+         Belu's 3 falls: "others give 17" is 6 short.
+         Anqa's 7 falls: "others give 13" is 6 short.
+    That leaves 0 of the 20 ropes for Salt.
+    """)
+}
+
+test "undo goes back to the start of the turn, and restores a condition word for word" {
+  first: List<Str> = ["give 4 to tin if belu and chaska give 5 and eshi gives 2 in all", "done"]
+  _ = expect_talks(10, first, """
+    > undo
+    Nothing to undo.
+    > give 1 to tin
+    Your promise of 1 to Tin would be called in.
+    You've promised 1 of your 16 ropes. As things stand: 0 trade - 1 labor = -1.
+    > withdraw tin
+    You've promised 0 of your 16 ropes. As things stand: 0 trade - 0 labor = 0.
+    > undo
+    You take back your last move for Tin.
+    Your promise of 1 to Tin would be called in.
+    You've promised 1 of your 16 ropes. As things stand: 0 trade - 1 labor = -1.
+    > undo
+    You take back your last move for Tin.
+    Your promise of 4 to Tin is waiting.
+    You've promised 4 of your 16 ropes. As things stand: 0 trade - 0 labor = 0.
+    > undo
+    Nothing to undo.
+    > board
+    Tin bridge, worth 2 to you
+      |---------------       | 0 of 22 called in, 15 offered
+      waiting  You     4 if Belu and Chaska give 5 and Eshi gives 2 in all
+      waiting  Belu    5 if Anqa and Chaska give 8
+      waiting  Chaska  3 if others give 19 and Belu gives 1 in all
+      waiting  Dorma   2 if others give 20
+      waiting  Eshi    1 if others give 21 and Belu gives 5 to Salt
+    """)
+}
+
+test "a line that's refused, misread or only asks isn't a move" {
+  first: List<Str> = [
+    "give 16 to salt",
+    "withdraw salt",
+    "give 10 to wool",
+    "give 9 to tin",
+    "withdraw maize",
+    "give six to tin",
+    "why wool",
+    "help",
+    "",
+  ]
+  _ = expect_talks(98, first, """
+    > undo salt
+    Expected the end of the line, but found "salt".
+    > UNDO,
+    You take back your last move for Wool.
+    You've promised 0 of your 16 ropes. As things stand: 0 trade - 0 labor = 0.
+    > undo
+    You take back your last move for Salt.
+    Your promise of 16 to Salt would be called in.
+    You've promised 16 of your 16 ropes. As things stand: 0 trade - 16 labor = -16.
+    """)
+}
+
+test "undo works in the first round and the last, and the game ends as if the moves weren't made" {
+  var game = start(43).0, twin = start(43).0
+  for line in ["give 16 to tin", "undo"] { game.type_line(line) }
+  expect game.answer("done") == twin.answer("done")
+  for line in ["give 3 to wool", "give 9 to maize if others give the rest", "undo", "undo"] {
+    game.type_line(line)
+  }
+
+  for _ in 0..4 { expect game.answer("done") == twin.answer("done") }
+  for line in ["give 8 to salt if others give the rest", "give 2 to wool if others give the rest"] {
+    expect game.answer(line) == twin.answer(line)
+  }
+
+  game.type_line("withdraw salt")
+  expect game.answer("undo") == """
+    You take back your last move for Salt.
+    Your promise of 8 to Salt would be called in.
+      * Salt: That triggers Chaska and Eshi. It's supplied!
+      * Wool: That triggers Belu, Dorma and Eshi. It's supplied!
+      * Maize: That triggers Dorma.
+    Your promise of 2 to Wool would now be called in.
+    You've promised 10 of your 16 ropes. As things stand: 15 trade - 10 labor = 5.
+    """
+  expect game.answer("done") == twin.answer("done") and game.is_over
+}
+
+test "undo takes back the moves after a sealed one, but not that one or any before it" {
+  first: List<Str> = [
+    "done",
+    "done",
+    "give 1 to tin",
+    "give 6 to salt if others give the rest",
+    "give 2 to wool",
+    "seal salt",
+  ]
+  _ = expect_talks(270, first, """
+    > undo
+    You take back your last move for Wool.
+    You've promised 7 of your 16 ropes. As things stand: 9 trade - 7 labor = 2.
+    > undo
+    Nothing to undo.
+    > withdraw tin
+    You've promised 6 of your 16 ropes. As things stand: 9 trade - 6 labor = 3.
+    > undo
+    You take back your last move for Tin.
+    Your promise of 1 to Tin would be called in.
+    You've promised 7 of your 16 ropes. As things stand: 9 trade - 7 labor = 2.
+    > undo
+    Nothing to undo.
+    > board
+      |===================| 19 of 19 called in, SEALED
+      sealed   You     6 if others give 13
+    """)
 }
