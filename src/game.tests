@@ -4,6 +4,7 @@ import ./deal { Deal }
 import ./promises { call_in }
 import ./settlement { Score }
 import ./valley { Bridge, Gift }
+import ./wording
 
 // Ways to play for the player's village.
 type Style = idle | bluffing | generous | steady | careful
@@ -1088,4 +1089,110 @@ test "undo takes back the moves after a sealed one, but not that one or any befo
       |===================| 19 of 19 called in, SEALED
       sealed   You     6 if others give 13
     """)
+}
+
+test "a promise that's withdrawn from a sealed bridge comes back, though it couldn't be given" {
+  var game = start(270).0
+  game.council.costs = [17; 4]
+  for village in player.neighbors() {
+    game.council.board.revise(village, bargains.as_promises(village, [5, 0, 0, 4]))
+  }
+
+  for line in ["give 1 to tin", "give 2 to salt if belu gives 16", "seal salt and tin"] {
+    game.type_line(line)
+  }
+
+  before = copy game
+  game.type_line("withdraw salt")
+  expect game.answer("give 2 to salt if belu gives 16") == "Salt is sealed."
+  expect game.answer("undo") == """
+    You take back your last move for Salt.
+    Your promise of 2 to Salt is waiting.
+    You've promised 3 of your 16 ropes. As things stand: 15 trade - 1 labor = 14.
+    """
+  expect game.council == before.council
+}
+
+// A plain model of undo keeps a copy of all the promises from before each move.
+type Snapshot { moved: Bridge, promises: List<Promise> }
+
+type Undone = nothing | stopped_by_seal | withdrawn | put_back | beside_seal
+
+// Makes a move, and keeps a snapshot if its reply says that it was accepted.
+fn Game.move_and_keep(edit self, edit kept: List<Snapshot>, moved: Bridge, line: Str) {
+  snapshot = Snapshot { moved, promises: @council.board.promises }
+  if (@answer(line) else "").contains("You've promised") { kept.push(snapshot) }
+}
+
+// Types undo, and expects the latest snapshot's promises, and the reply that a twin gets by typing
+// the line that puts things back.
+fn Game.expect_undo(edit self, edit kept: List<Snapshot>) -> Undone {
+  var twin = copy self
+  before = copy @council
+  reply = @answer("undo") else ""
+  is_final =
+    kept.last() is some(last) and before.board.sealed.any(it => it.is_for(player, last.moved))
+  if kept.is_empty() or is_final {
+    expect reply == "Nothing to undo." and @council == before
+    return if is_final { :stopped_by_seal } else { :nothing }
+  }
+
+  snapshot = kept.pop() else panic("there's a snapshot")
+  expect @council.board.promises == snapshot.promises
+    and @council.board.sealed == before.board.sealed
+  bridge = snapshot.moved
+  earlier = snapshot.promises.first_where(it => it.is_for(player, bridge))
+  if earlier is not none and before.board.is_sealed(bridge) { return :beside_seal }
+  line = match earlier {
+    none => "withdraw {bridge.name}"
+    some(it) if it.terms.is_empty() => "give {it.ropes} to {bridge.name}"
+    some(it) => "give {it.ropes} to {bridge.name} {wording.condition(it)}"
+  }
+
+  expect reply == "You take back your last move for {bridge.title}.\n{twin.answer(line) else ""}"
+  if earlier is none { :withdrawn } else { :put_back }
+}
+
+test "undo agrees with a plain model, among other moves, seals and turns" {
+  set_time_limit(120s)
+  var seen = Set<Undone>()
+  for seed in 0..u64(100) {
+    var game = start(seed).0, rng = random.new(seed)
+    while not game.is_over {
+      var kept = List<Snapshot>()
+      for _ in 0..30 {
+        bridge = Bridge.all[rng.below(4)]
+        gap = bargains.gap(game.council, player, bridge)
+        match rng.below(8) {
+          0 | 1 => game.move_and_keep(edit kept, bridge, draw_move(edit rng, bridge).line())
+          2 | 3 => game.move_and_keep(edit kept, bridge, "give {gap} to {bridge.name}")
+          4 => game.try_sealing(bridge)
+          else => _ = seen.add(game.expect_undo(edit kept))
+        }
+      }
+
+      game.type_line("done")
+    }
+  }
+
+  for kind in [Undone.nothing, :stopped_by_seal, :withdrawn, :put_back] { expect seen.has(kind) }
+}
+
+test "a game with moves that are undone at once prints the same as one without them" (
+  seed: u64,
+  turns: Turns,
+) {
+  set_time_limit(120s)
+  var game = start(seed).0, twin = start(seed).0
+  for moves in turns {
+    game.bid(70, [])
+    twin.bid(70, [])
+    for move in moves.filter(it => it is not :done) {
+      if (game.answer(move.line()) else "").contains("You've promised") { game.type_line("undo") }
+    }
+
+    for line in ["why s", "why w", "why m", "why t", "seal salt", "undo", "board", "done"] {
+      expect game.answer(line) == twin.answer(line)
+    }
+  }
 }

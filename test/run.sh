@@ -35,6 +35,15 @@ expect_text 'The promises are called in'
 expect_text 'Salt is now sealed: you 6, Belu 4, Chaska 1 and Eshi 8.'
 expect_text 'is built, with 19 of 19 ropes.'
 
+# Nor has the number of moves that can be undone, even beside a long condition.
+awk 'BEGIN { printf "give 4 to salt if belu gives 1"
+             for (i = 0; i < 200; i++) printf " and others give 1 in all"; print ""
+             for (i = 0; i < 10000; i++) print "give 1 to tin"
+             for (i = 0; i < 10002; i++) print "undo" }' | "$PROGRAM" --seed 1 > out
+[ "$(grep -c 'You take back your last move for Tin.' out)" -eq 10000 ]
+expect_text 'You take back your last move for Salt.'
+expect_text 'Nothing to undo.'
+
 # Input that can't be read, as a folder can't, exits with 2.
 code=0
 "$PROGRAM" --seed 1 < . > /dev/null 2> out || code=$?
