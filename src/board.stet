@@ -126,14 +126,44 @@ pub fn Board.withdraw(edit self, giver: Village, bridge: Bridge) {
 }
 
 pub fn Board.slot(self, giver: Village, bridge: Bridge) -> Slot {
+  claim result.giver == giver and result.bridge == bridge
+  claim is_lookup(result.promise, @promises, giver, bridge)
+  claim fits(@promises, result) and restored(@promises, result) == @promises
+
   at = @promises.find_where(it => it.is_for(giver, bridge)) else return Slot { giver, bridge }
+  proof only_one_is_left_out(@promises, at)
   Slot { giver, bridge, promise: @promises[at], at }
+}
+
+// The slot's place is still there, and its giver has the rope.
+pub spec fn fits(promises: [Promise], slot: Slot) -> Bool {
+  others = apart_from(promises, slot.giver, slot.bridge)
+  promise = slot.promise else return true
+  promise.giver == slot.giver
+    and promise.bridge == slot.bridge
+    and slot.at <= others.size
+    and total_promised(others, slot.giver) + promise.ropes <= stock
+}
+
+pub spec fn restored(promises: [Promise], slot: Slot) -> [Promise] {
+  others = apart_from(promises, slot.giver, slot.bridge)
+  promise = slot.promise else return others
+  if slot.at > others.size { others } else { others[..slot.at] + [promise] + others[slot.at..] }
 }
 
 // Puts a slot back as it was. Any later changes to the other slots have to be taken back first.
 pub fn Board.restore(edit self, slot: Slot) {
+  proved require fits(@promises, slot)
+  claim fails == ((old self).sealed_promise(slot.giver, slot.bridge) is not none)
+  claim @promises == if fails { old @promises } else { restored(old @promises, slot) }
+  claim @sealed == old @sealed
+  claim every other: Village {
+    if other != slot.giver { @made_by(other) == (old self).made_by(other) }
+  }
+
   @withdraw(slot.giver, slot.bridge)
-  if slot.promise is some(promise) { @promises.insert(slot.at, promise) }
+  promise = slot.promise else return
+  @promises.insert(slot.at, promise)
 }
 
 // Replaces all of one village's promises but the sealed ones.
@@ -216,6 +246,17 @@ proof fn others_are_kept(promises: [Promise], giver: Village, bridge: Bridge) {
   if promises.size > 0 {
     others_are_kept(promises[..promises.size - 1], giver, bridge)
   }
+}
+
+proof fn only_one_is_left_out(promises: [Promise], at: Size) {
+  require has_no_repeats(promises), at < promises.size
+  claim apart_from(promises, promises[at].giver, promises[at].bridge)
+    == promises[..at] + promises[at + 1..]
+
+  spec it = promises[at]
+  filter_all(promises[..at], other => other.giver != it.giver or other.bridge != it.bridge)
+  filter_all(promises[at + 1..], other => other.giver != it.giver or other.bridge != it.bridge)
+  prove promises == promises[..at] + [it] + promises[at + 1..]
 }
 
 proof fn revision_keeps(board: Board, giver: Village) {

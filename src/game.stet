@@ -1,6 +1,6 @@
 // One game, from the deal to the ending. It takes the player's lines and returns the replies.
 import random
-import ./board { Board, NotEnoughRope, Sealed, Slot, apart_from }
+import ./board { Board, NotEnoughRope, Sealed, Slot, apart_from, fits, restored }
 import ./commands
 import ./council { Council, rounds }
 import ./deal { deal }
@@ -63,6 +63,28 @@ pub type Game {
   // Every sealed bridge is supplied by sealed rope alone.
   claim sealing.are_seals_supplied(@council)
 
+  // The moves to undo are the player's own, and there's always the rope to take each back in turn.
+  claim can_unwind(@council.board.promises, @replaced)
+
+spec fn can_unwind(promises: [Promise], slots: [Slot]) -> Bool {
+  decreases slots.size
+
+  slot = slots.last() else return true
+  slot.giver == player
+    and fits(promises, slot)
+    and can_unwind(restored(promises, slot), slots[..slots.size - 1])
+}
+
+proof fn move_can_be_undone(before: [Promise], after: [Promise], slots: [Slot], slot: Slot) {
+  require can_unwind(before, slots), slot.giver == player
+  require fits(before, slot), restored(before, slot) == before
+  require apart_from(after, player, slot.bridge) == apart_from(before, player, slot.bridge)
+  claim restored(after, slot) == before
+  claim can_unwind(after, slots + [slot])
+
+  prove (slots + [slot])[..slots.size] == slots
+}
+
 // At any point in a game, and so at its end, all that's sealed would be called in and built.
 pub proof fn sealed_deals_hold(game: Game) {
   spec outcome = game.council.settlement()
@@ -80,6 +102,7 @@ pub spec fn Game.is_players_turn(self) -> Bool { @council.speakers.get(@seat) ==
 // Deals a game and plays up to the player's first turn. Returns it with its opening text.
 pub fn start(seed: u64) -> (Game, Text) {
   claim result.0.is_over or result.0.is_players_turn()
+  claim result.0.replaced.is_empty()
 
   var rng = random.new(seed)
   dealt = deal(edit rng)
@@ -107,7 +130,8 @@ pub fn Game.answer(edit self, line: Str) -> Text? {
   proved require @is_players_turn()
   claim @is_over or @is_players_turn()
 
-  // Only `done` lets the neighbors' promises change, and only `give` and `withdraw` the player's.
+  // Only `done` lets the neighbors' promises change, and only `give`, `withdraw` and `undo` the
+  // player's.
   spec asked = understood(line, old @council.costs)
   claim if asked is not some(:done) {
     every other: Village {
@@ -117,7 +141,7 @@ pub fn Game.answer(edit self, line: Str) -> Text? {
     }
   }
 
-  claim if asked is not some(:give(_) | :withdraw(_)) {
+  claim if asked is not some(:give(_) | :withdraw(_) | :undo) {
     @council.board.made_by(player) == (old @council).board.made_by(player)
   }
 
@@ -171,6 +195,27 @@ pub fn Game.answer(edit self, line: Str) -> Text? {
     result == @aftermath(was, bridge)
   }
 
+  // Each accepted move, and nothing else, is kept for `undo`, until the turn ends.
+  claim if moved_bridge(old @council, asked) is some(bridge) {
+    spec slot = (old @council).board.slot(player, bridge)
+    @replaced == old @replaced + [slot] and restored(@council.board.promises, slot) == posted
+  } else if asked is some(:done) {
+    @replaced.is_empty()
+  } else if asked is not some(:undo) {
+    @replaced == old @replaced
+  }
+
+  // `undo` puts back what the latest move replaced and tells what changed, or else changes nothing.
+  claim if asked is some(:undo) {
+    if (old self).undoable() is some(slot) {
+      @council.board.promises == restored(posted, slot)
+        and @replaced + [slot] == old @replaced
+        and result == @undo_reply(was, slot)
+    } else {
+      identical(self, old self) and result == nothing_to_undo
+    }
+  }
+
   // `why` answers for the bridge that was named, as the board stands.
   claim if asked is some(:why(bridge)) {
     result == reasons.explain((old @council).settlement(), bridge)
@@ -180,8 +225,9 @@ pub fn Game.answer(edit self, line: Str) -> Text? {
   claim if asked is none | some(:why(_) | :board | :help) { identical(self, old self) }
 
   // The player can try any number of moves without losing the turn or changing the valley.
-  claim if asked is some(:give(_) | :withdraw(_) | :seal(_)) {
-    identical(self, Game { ..old self, council: Council { ..old @council, board: @council.board } })
+  claim if asked is some(:give(_) | :withdraw(_) | :undo | :seal(_)) {
+    spec council = Council { ..old @council, board: @council.board }
+    identical(self, Game { ..old self, council, replaced: @replaced })
   }
 
   command = commands.parse(line, player, @council.costs) catch e { return e.message }
@@ -197,6 +243,7 @@ pub fn Game.answer(edit self, line: Str) -> Text? {
         }
       }
 
+      proof move_can_be_undone(posted, @council.board.promises, @replaced, slot)
       @replaced.push(slot)
       "{screens.receipt(@council.settlement(), promise)}\n{@aftermath(before, promise.bridge)}"
     }
@@ -204,6 +251,7 @@ pub fn Game.answer(edit self, line: Str) -> Text? {
       if before.promise(player, bridge) is none { return "You have no promise for {bridge.title}." }
       slot = @council.board.slot(player, bridge)
       @council.board.withdraw(player, bridge) catch _ { return screens.already_sealed(bridge) }
+      proof move_can_be_undone(posted, @council.board.promises, @replaced, slot)
       @replaced.push(slot)
       @aftermath(before, bridge)
     }
@@ -234,7 +282,16 @@ fn Game.undo(edit self, before: Settlement) -> Text {
   @undo_reply(before, slot)
 }
 
+spec fn Game.undoable(self) -> Slot? {
+  slot = try @replaced.last()
+  if @council.board.sealed_promise(player, slot.bridge) is none { slot } else { none }
+}
+
 fn Game.undo_reply(self, before: Settlement, slot: Slot) -> Text {
+  claim every line in screens.own_ripples(before, @council.settlement(), player, slot.bridge) {
+    result.contains(line)
+  }
+
   heading = "You take back your last move for {slot.bridge.title}."
   news = @aftermath(before, slot.bridge)
   promise = slot.promise else return "{heading}\n{news}"
@@ -243,6 +300,18 @@ fn Game.undo_reply(self, before: Settlement, slot: Slot) -> Text {
 
 spec fn is_postable(board: Board, promise: Promise) -> Bool {
   not board.is_sealed(promise.bridge) and promise.ropes <= board.free_for(player, promise.bridge)
+}
+
+// The bridge for which a command makes a move, if it's a `give` or `withdraw` that's accepted.
+spec fn moved_bridge(council: Council, asked: commands.Command?) -> Bridge? {
+  board = council.board
+  match asked {
+    some(:give(promise)) if is_postable(board, promise) => promise.bridge
+    some(:withdraw(bridge))
+      if board.promise(player, bridge) is not none
+        and board.sealed_promise(player, bridge) is none => bridge
+    else => none
+  }
 }
 
 // The command that a line gives, if any. Only claims use this.
@@ -272,6 +341,8 @@ fn Game.aftermath(self, before: Settlement, moved: Bridge) -> Text {
 // Plays on until it's the player's turn or the game ends, and tells what happened.
 fn Game.play_rivals(edit self) -> Text {
   require not @is_over
+  proved require @replaced.is_empty()
+  claim @replaced.is_empty()
   claim @is_over or @is_players_turn()
   claim @needs == old @needs and @council.costs == (old @council).costs
   claim @council.board.made_by(player) == (old @council).board.made_by(player)
@@ -315,6 +386,7 @@ fn Game.play_rivals(edit self) -> Text {
 
 fn Game.play_rival(edit self, village: Village) -> List<Text> {
   require village != player
+  proved require @replaced.is_empty()
 
   // Its move comes from what it knows itself, and all that's told of the move is on the board.
   claim @council.board.made_by(village)
@@ -343,7 +415,8 @@ fn wishes(rival: Rival, council: Council) -> List<Promise> {
   speaker.speak(council)
 }
 
-// Whatever the neighbors need, any line but `done` gets the same reply and leaves the same board.
+// Whatever the neighbors need, any line but `done` gets the same reply, and leaves the same board
+// and the same moves to undo.
 pub fn replies_keep_secrets(take game: Game, take other: Game, line: Str) -> ProofOnly<Bool> {
   proved require game.is_players_turn()
   claim result
@@ -353,5 +426,24 @@ pub fn replies_keep_secrets(take game: Game, take other: Game, line: Str) -> Pro
   twin.needs[Int(player)] = game.needs[Int(player)]
   reply = game.answer(line)
   twins_reply = twin.answer(line)
-  proof_only(reply == twins_reply and identical(game.council, twin.council))
+  prove game.replaced == twin.replaced
+  proof_only(
+    reply == twins_reply
+      and identical(game.council, twin.council)
+      and game.replaced == twin.replaced
+  )
+}
+
+// A move followed at once by `undo` leaves the whole game as it was, and so all that comes of it.
+pub fn undo_leaves_no_trace(game: Game, move: Str, undo: Str) -> ProofOnly<Bool> {
+  proved require game.is_players_turn()
+  proved require moved_bridge(game.council, understood(move, game.council.costs)) is not none
+  proved require understood(undo, game.council.costs) is some(:undo)
+  claim result
+
+  if game.is_over { return proof_only(true) }
+  var tried = copy game
+  _ = tried.answer(move)
+  _ = tried.answer(undo)
+  proof_only(identical(tried, game))
 }
