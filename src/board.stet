@@ -252,11 +252,6 @@ proof fn only_one_is_left_out(promises: [Promise], at: Size) {
   require has_no_repeats(promises), at < promises.size
   claim apart_from(promises, promises[at].giver, promises[at].bridge)
     == promises[..at] + promises[at + 1..]
-
-  spec it = promises[at]
-  filter_all(promises[..at], other => other.giver != it.giver or other.bridge != it.bridge)
-  filter_all(promises[at + 1..], other => other.giver != it.giver or other.bridge != it.bridge)
-  prove promises == promises[..at] + [it] + promises[at + 1..]
 }
 
 proof fn revision_keeps(board: Board, giver: Village) {

@@ -81,8 +81,6 @@ proof fn move_can_be_undone(before: [Promise], after: [Promise], slots: [Slot], 
   require apart_from(after, player, slot.bridge) == apart_from(before, player, slot.bridge)
   claim restored(after, slot) == before
   claim can_unwind(after, slots + [slot])
-
-  prove (slots + [slot])[..slots.size] == slots
 }
 
 // At any point in a game, and so at its end, all that's sealed would be called in and built.
