@@ -22,6 +22,7 @@ that's called in. The best score wins, but if no bridge is built, nobody does.
 | `give 2 to tin if eshi gives 5 to wool` | trade one bridge for another |
 | `give 2 to tin if eshi gives 9 in all` | count a neighbor's rope for any bridge |
 | `withdraw salt` | take a promise back |
+| `undo` | take back your last `give` or `withdraw` of this turn |
 | `seal salt`, `seal salt, wool and tin` | shake hands on supplied bridges, and make their promises final |
 | `why salt` | see the order in which its promises fall away |
 | `done` | end your turn |
@@ -46,8 +47,11 @@ A move can also set off your own promises for the other bridges. Had you first t
 
     Your promise of 5 to Tin would now be called in.
 
-But could you get Salt for less? Your neighbors are wondering the same. One is eager, one miserly,
-one proud and one shrewd, and you learn who was which, and what they needed, at the end.
+But could you get Salt for less? Try 5, and if that falls short, `undo` puts your promise back, word
+for word. Each further `undo` goes one move further back, as far as the start of your turn.
+
+Your neighbors are testing you too. One is eager, one miserly, one proud and one shrewd, and you
+learn who was which, and what they needed, at the end.
 
 Or settle now, before anyone backs out, with `seal salt`:
 
@@ -56,7 +60,8 @@ Or settle now, before anyone backs out, with `seal salt`:
 Those promises are final, yours included, so Salt will be built. Everyone haggles on for the other
 bridges with the rope that they have left. Only you can seal, and only a deal that you have rope in.
 It has to stand alone, with no help but from what's already sealed. If it leans on other bridges
-that could be sealed with it, you're told which to name.
+that could be sealed with it, you're told which to name. `undo` can't take back a seal, and stops at
+a move whose promise is sealed.
 
 ## What's proved
 
@@ -82,9 +87,15 @@ For any board:
 For any game:
 - No line that you type, and no computer village's turn, can crash it. That leaves out running out
   of memory, and doesn't say how long a turn takes.
-- Only your `give` and `withdraw` change your promises. Each changes just your promise for the
-  bridge that it names, and doesn't end your turn. `why`, `board`, `help`, a promise that's refused
-  and a line that isn't understood change nothing. Which command a line stands for is only tested.
+- Only your `give`, `withdraw` and `undo` change your promises. Each changes just your promise for
+  one bridge, the one that its move names, and doesn't end your turn. `why`, `board`, `help`, a
+  promise that's refused and a line that isn't understood change nothing. Which command a line
+  stands for is only tested.
+- An accepted `give` or `withdraw` followed at once by `undo` leaves the whole game exactly as it
+  was.
+- `undo` puts back what your latest move of this turn replaced, not counting those already undone.
+  If there's no such move, or its promise is now sealed, it says `Nothing to undo.` and changes
+  nothing. It never changes a neighbor's promise, or takes back a move from an earlier turn.
 - A sealed promise never changes. At every point, and so at the end, it's called in and its bridge
   is built.
 - Only your `seal` seals anything. It changes no promise, and so nothing that's called in, and
@@ -92,9 +103,9 @@ For any game:
   you named become sealed, and so does a promise of yours that wasn't before.
 - The bridges in a `Try: seal …` hint include those that you named, and would be accepted. Printing
   them is only tested.
-- When your `give` or `withdraw` changes whether one of your promises for another bridge is called
-  in, the reply says so, with the right ropes, bridge and direction. No such line is made for a
-  promise that didn't change. The order and place of those lines, and that nothing else in a reply
+- When your `give`, `withdraw` or `undo` changes whether one of your promises for another bridge is
+  called in, the reply says so, with the right ropes, bridge and direction. No such line is made for
+  a promise that didn't change. The order and place of those lines, and that nothing else in a reply
   says the same, are only tested.
 - A computer village changes only its own promises, and never asks to promise more rope than it has.
   After its turn, none of its unsealed promises is for a sealed bridge, or asks for rope for one.
@@ -117,6 +128,8 @@ For any game:
   board. A test works them out afresh for whole games.
 - Which seals are accepted, just which promises they take, the reason for a refusal, and that a hint
   adds the fewest and earliest bridges. 9,000 drawn seals are compared with a plain model.
+- That the reply to `undo` goes on just as the one to the `give` or `withdraw` that puts things back
+  would. In 100 games of drawn moves, seals and undos, it's compared with typing that line.
 - That a computer village's last promises never risk leaving it with less than the bridges sealed by
   then would, which is 0 if there are none, and make no new demand of a named neighbor.
 - That careful play wins more often than idling, bluffing or overpaying.
