@@ -65,75 +65,78 @@ a move whose promise is sealed.
 
 ## What's proved
 
-For any board:
+These rules are about what the game works out. Reading what you type, and printing the answers, are
+only tested, unless a rule says what's printed.
+
+Promises and scores:
 - Every promise that's called in has its condition met by other villages' promises that are called
   in. No promise is left out that could have joined them, alone or together with others. The search
   for that set always ends.
-- Asked whether one promise is called in, the settlement says yes just when it's in that set, which
-  is just when its condition is met. Printing that as "called", "waiting" or a gift is only tested.
+- A promise is waiting only if its condition isn't met.
 - No village has promised, or owes, more rope than it has, sealed and unsealed together.
-- Every sealed promise is on the board, and other sealed promises meet its condition.
 - A bridge is built exactly when the rope that's called in for it reaches its cost.
-- If your condition asks for all the rest of a bridge's rope, that promise is never called in for a
-  bridge that isn't built. Reading the words "the rest" is only tested.
+- If your promise asks for all the rest of its bridge's rope, it's called in only if that bridge is
+  built.
 - A score is the worth of the built bridges minus the rope that's owed.
-- There's a winner just when a bridge is built, and then the winners are the villages with the best
-  score. The ending closes with "No bridge is built, and nobody wins." just when none is built.
-- Posting a promise is refused just when its bridge is sealed or the village lacks the rope.
-  Revising all of a village's unsealed promises is refused just when it lacks the rope, and
-  withdrawing one just when it's sealed. Then nothing changes. Otherwise the village ends up with
-  what it asked for, beside its sealed promises. None of these touches another village's promises.
+- If a bridge is built, the villages with the best score win. If none is, and only then, the ending
+  closes with `No bridge is built, and nobody wins.`
 
-For any game:
-- No line that you type, and no computer village's turn, can crash it. That leaves out running out
-  of memory, and doesn't say how long a turn takes.
+Your turn:
+- A promise is refused just when its bridge is sealed or you lack the rope. You can withdraw any
+  promise of yours that isn't sealed.
 - Only your `give`, `withdraw` and `undo` change your promises. Each changes just your promise for
-  one bridge, the one that its move names, and doesn't end your turn. `why`, `board`, `help`, a
-  promise that's refused and a line that isn't understood change nothing. Which command a line
-  stands for is only tested.
+  one bridge, and doesn't end your turn.
+- `why`, `board`, `help`, and any line that's refused or isn't understood, change nothing.
+- When your `give`, `withdraw` or `undo` changes whether your promise for another bridge is called
+  in, the reply says so, with the right ropes and bridge. That it never says so otherwise is proved
+  for that part of the reply, and only tested for the rest.
 - An accepted `give` or `withdraw` followed at once by `undo` leaves the whole game exactly as it
   was.
-- `undo` puts back what your latest move of this turn replaced, not counting those already undone.
-  If there's no such move, or its promise is now sealed, it says `Nothing to undo.` and changes
-  nothing. It never changes a neighbor's promise, or takes back a move from an earlier turn.
-- A sealed promise never changes. At every point, and so at the end, it's called in and its bridge
-  is built.
-- Only your `seal` seals anything. It changes no promise, and so nothing that's called in, and
-  doesn't end your turn. If it's refused, nothing changes. If it's accepted, just the bridges that
-  you named become sealed, and so does a promise of yours that wasn't before.
-- The bridges in a `Try: seal …` hint include those that you named, and would be accepted. Printing
-  them is only tested.
-- When your `give`, `withdraw` or `undo` changes whether one of your promises for another bridge is
-  called in, the reply says so, with the right ropes, bridge and direction. No such line is made for
-  a promise that didn't change. The order and place of those lines, and that nothing else in a reply
-  says the same, are only tested.
-- A computer village changes only its own promises, and never asks to promise more rope than it has.
-  After its turn, none of its unsealed promises is for a sealed bridge, or asks for rope for one.
+- `undo` takes back your latest move of this turn that isn't undone yet, and never one from an
+  earlier turn. If there's no such move, or its promise is now sealed, it says `Nothing to undo.`
+  and changes nothing.
+
+Sealing:
+- A sealed promise never changes, and other sealed promises meet its condition. Whatever happens
+  next, it's called in and its bridge is built.
+- Only your `seal` seals anything. It doesn't change anyone's ropes or conditions, or what's called
+  in, and doesn't end your turn.
+- An accepted `seal` seals just the bridges that you named, and at least one more promise of yours.
+- A hint to seal more bridges includes those that you named, and taking it works.
+
+Your neighbors:
+- A computer village changes only its own promises, and never tries to promise more rope than it
+  has. After its turn, none of its unsealed promises is for a sealed bridge, or asks for rope for
+  one.
+- A computer village decides from what's public, and from its own needs, temper and luck. What
+  you're told of its move comes from the board alone.
 - The reply to any line but `done` is the same whatever your neighbors need.
-- A computer village's move depends only on what it holds itself and on what's public, and the
-  account of that move is made from the settlements before and after it. That it's dealt only its
-  own needs, and luck that has no link to the others' needs, is only tested.
-- The turns reach the ending only after the last one of the last round, and the ending is made from
-  the game's needs and its last board. That no turn is skipped on the way, and all that the ending
-  prints but "nobody wins", are only tested.
-- In a deal, every village's needs add up to 30, and a bridge costs 56% to 66% of what it's worth to
-  all five, rounded down. That the game starts from that deal is only tested.
+
+The whole game:
+- No line that you type, and no computer village's turn, can crash it. That leaves out running out
+  of memory, and doesn't say how long a turn takes.
+- As they're dealt, every village's needs add up to 30, and a bridge costs 56% to 66% of what it's
+  worth to all five, rounded down.
+- The ending comes only when the last round is over, and is worked out from the last board and the
+  villages' needs.
 
 ## What's only tested
 
+- Reading what you type, including the words "the rest", and the exit codes.
+- What's printed, beyond the rules above. That includes the numbers and labels on the board, the
+  reasons that `why` gives, and the ending's bridges, needs, gifts, scores and winners. A test works
+  out the ending afresh for whole games.
+- That the game starts with the needs and costs that were dealt, that turns and tempers are drawn,
+  and that no turn is skipped.
+- That a computer village is given only its own needs, and luck that has no link to the others'.
 - That the opening and the replies to `done` show no neighbor's needs before the ending. Whole
   games are retold from what's public and your own needs, and must print the same lines. The seed
   is shown, though, and playing it to its end elsewhere reveals them.
-- That the ending's bridges, needs, gifts, scores and winners agree with the deal and the last
-  board. A test works them out afresh for whole games.
 - Which seals are accepted, just which promises they take, the reason for a refusal, and that a hint
   adds the fewest and earliest bridges. 9,000 drawn seals are compared with a plain model.
-- That the reply to `undo` goes on just as the one to the `give` or `withdraw` that puts things back
-  would. In 100 games of drawn moves, seals and undos, it's compared with typing that line.
+- That after its first line, the reply to `undo` is what you'd get by typing the `give` or
+  `withdraw` that puts things back. The two are compared in 100 games of drawn moves, seals and
+  undos.
 - That a computer village's last promises never risk leaving it with less than the bridges sealed by
   then would, which is 0 if there are none, and make no new demand of a named neighbor.
 - That careful play wins more often than idling, bluffing or overpaying.
-- Reading what you type, the wording of all that's printed, the draw of turns and tempers, and the
-  exit codes.
-
-None of these rules rests on a check at run time.
