@@ -37,3 +37,46 @@ README.md or NOTES.md allows each of these, so none counts as a bug. Each was se
 4. **The seed gives away the hidden needs.** It's on the first line of every game. A second run with
    that `--seed`, and `done` six times, shows every need and temper while the first game is still
    going. Should it be shown only at the end, or on `quit`?
+
+## 2027-01-09, at c2e291b
+
+**No bug found.** This review looked at the computer villages, the terminal and the older tickets.
+
+### What was tried
+- 10,000 games (2,900 with seals) by a player that reads the board and closes gaps. 220,000 accounts
+  of a neighbor's turn, with their starred lines, match what the boards before and after imply. No
+  turn was skipped, and no line was over 80 columns.
+- In those games, the neighbors' rules in NOTES.md: nothing offered or asked for a sealed bridge,
+  the shrewd one's favorite, no new demand in the last round, and no risk of a loss in 19,800 sets
+  of last promises. Turns after the player's last have no board, so only their order was checked.
+- 83,000 of the player's promises, typed back in as the board prints them. No board changed.
+- The same games, which have no `undo`, through the build from before it (3f3f3bf). Only the new
+  line of help differs. The 14 cases in examples.jsonl, and the 14 from the two tickets before this
+  one, differ only by wording that later tickets asked for.
+- A real terminal: resizing, stopping and resuming, an arrow key, Ctrl-C, Ctrl-D in mid-line, a
+  hang-up, non-blocking input and two idle minutes. Also a byte-order mark, input through a link,
+  closed input, a full disk, and replaying a fresh game from its printed seed.
+- Four conditions of 80,000 unmet terms, with `why` and `board` (0.2 s), four of 20,000 played to
+  the end (2.5 s), and a line of 50 MB (0.2 s).
+
+### For the owner to decide
+Each was seen in play, and none breaks a stated rule.
+
+1. **`undo` can put rope back on a sealed bridge, where it only costs labor.** With seed 1, type
+   `done` three times, `give 5 to maize`, `give 3 to salt`, `withdraw salt` and
+   `seal salt and maize`. Now `give 3 to salt` gets `Salt is sealed.`, but `undo` puts those 3 back,
+   and your score falls from 11 to 8. The reply shows that, and `withdraw salt` mends it. NOTES.md
+   allows this, but the ticket says that the reply is what typing the `give` would get. Should
+   `undo` stop here too? It goes with the open question in NOTES.md.
+2. **After a seal, the eager village can ask for rope that its neighbors don't have.** With
+   seed 355, type `done`, `give 8 to maize`, `seal maize`, `done`, `give 1 to wool`, `seal wool` and
+   `done`. Chaska offers 3 to Tin `if Dorma and Eshi give 11`, but those two have only 10 unsealed
+   ropes between them, so nothing can call it in. It drops such a demand by the last round. Should
+   it ask only for what can be given?
+3. **The ending tells a village's temper as if it were what the village did.** With seed 4853, type
+   `give 16 to salt`, and `done` to the end. It says `Chaska traded its help for the bridge that it
+   wanted most.`, though Chaska never asked a favor or tied one bridge to another. Should those
+   lines describe the temper instead?
+
+The last review's question 4, on the printed seed, was settled by the ticket in 11f5f40: "The seed
+stays at the start, so that an interrupted game can be played again."
