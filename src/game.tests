@@ -724,6 +724,35 @@ test "a promise that leans on another bridge stays ordinary" {
     """)
 }
 
+test "a seal tells of the player's promise that it leaves out, whether called in or waiting" {
+  first: List<Str> = ["done", "done", "done", "give 5 to maize"]
+  _ = expect_talks(1, first, """
+    > give 3 to salt if chaska gives 1 to wool
+    Your promise of 3 to Salt would be called in.
+    You've promised 8 of your 16 ropes. As things stand: 16 trade - 8 labor = 8.
+    > seal salt and maize
+    Salt is now sealed: Belu 7, Chaska 11 and Dorma 9.
+    Maize is now sealed: you 5, Belu 9, Dorma 3 and Eshi 6.
+    Your promise of 3 to Salt isn't sealed. Salt will be built without it.
+    You've promised 8 of your 16 ropes. As things stand: 16 trade - 8 labor = 8.
+    > board
+      |===========================| 30 of 27 called in, SEALED
+      called   You     3 if Chaska gives 1 to Wool
+    > withdraw salt
+    You've promised 5 of your 16 ropes. As things stand: 16 trade - 5 labor = 11.
+    """)
+  _ = expect_talks(1, first, """
+    > give 11 to salt if belu gives 16 to tin
+    Your promise of 11 to Salt is waiting.
+    You've promised 16 of your 16 ropes. As things stand: 16 trade - 5 labor = 11.
+    > seal maize, salt
+    Salt is now sealed: Belu 7, Chaska 11 and Dorma 9.
+    Maize is now sealed: you 5, Belu 9, Dorma 3 and Eshi 6.
+    Your promise of 11 to Salt isn't sealed. Salt will be built without it.
+    You've promised 16 of your 16 ropes. As things stand: 16 trade - 5 labor = 11.
+    """)
+}
+
 test "a bridge can be sealed on the last turn" {
   first: List<Str> = [
     "done",
