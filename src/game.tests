@@ -1137,9 +1137,46 @@ test "a promise that's withdrawn from a sealed bridge comes back, though it coul
   expect game.answer("undo") == """
     You take back your last move for Salt.
     Your promise of 2 to Salt is waiting.
+    Your promise of 2 to Salt isn't sealed. Salt will be built without it.
     You've promised 3 of your 16 ropes. As things stand: 15 trade - 1 labor = 14.
     """
   expect game.council == before.council
+}
+
+test "undo says that the rope it puts back on a sealed bridge is spare" {
+  first: List<Str> = ["done", "done", "done", "give 5 to maize", "give 3 to salt", "withdraw salt"]
+  _ = expect_talks(1, first, """
+    > seal salt and maize
+    Salt is now sealed: Belu 7, Chaska 11 and Dorma 9.
+    Maize is now sealed: you 5, Belu 9, Dorma 3 and Eshi 6.
+    You've promised 5 of your 16 ropes. As things stand: 16 trade - 5 labor = 11.
+    > give 3 to salt
+    Salt is sealed.
+    > undo
+    You take back your last move for Salt.
+    Your promise of 3 to Salt would be called in.
+    Your promise of 3 to Salt isn't sealed. Salt will be built without it.
+    You've promised 8 of your 16 ropes. As things stand: 16 trade - 8 labor = 8.
+    > withdraw salt
+    You've promised 5 of your 16 ropes. As things stand: 16 trade - 5 labor = 11.
+    """)
+}
+
+test "spare rope is told after the starred lines, and not once undo has taken it away" {
+  first: List<Str> =
+    List.filled(5, "done") + ["give 1 to wool", "give 5 to salt", "withdraw salt", "seal salt wool"]
+  _ = expect_talks(102, first, """
+    > undo
+    You take back your last move for Salt.
+    Your promise of 5 to Salt would be called in.
+      * Salt: That triggers Belu.
+    Your promise of 5 to Salt isn't sealed. Salt will be built without it.
+    You've promised 6 of your 16 ropes. As things stand: 5 trade - 6 labor = -1.
+    > undo
+    You take back your last move for Salt.
+      * Salt: That unravels Belu.
+    You've promised 1 of your 16 ropes. As things stand: 5 trade - 1 labor = 4.
+    """)
 }
 
 // A plain model of undo keeps a copy of all the promises from before each move.
