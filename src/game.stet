@@ -214,6 +214,16 @@ pub fn Game.answer(edit self, line: Str) -> Text? {
     }
   }
 
+  // Neither `seal` nor `undo` leaves the player's unsealed promise on a sealed bridge in silence.
+  claim if asked is some(:seal(bridges)) and sealing.is_acceptable(old @council, player, bridges) {
+    result is some(reply)
+      and every bridge in bridges { tells_of_spare_rope(reply, @council.board, bridge) }
+  }
+
+  claim if asked is some(:undo) and (old self).undoable() is some(slot) {
+    result is some(reply) and tells_of_spare_rope(reply, @council.board, slot.bridge)
+  }
+
   // `why` answers for the bridge that was named, as the board stands.
   claim if asked is some(:why(bridge)) {
     result == reasons.explain((old @council).settlement(), bridge)
@@ -294,6 +304,15 @@ fn Game.undo_reply(self, before: Settlement, slot: Slot) -> Text {
   news = @aftermath(before, slot.bridge)
   promise = slot.promise else return "{heading}\n{news}"
   "{heading}\n{screens.receipt(@council.settlement(), promise)}\n{news}"
+}
+
+spec fn tells_of_spare_rope(reply: Str, board: Board, bridge: Bridge) -> Bool {
+  name = bridge.title
+  promise = board.promise(player, bridge) else return true
+  if not board.is_sealed(bridge) or board.sealed.has(promise) { return true }
+  reply.contains(
+    "Your promise of {promise.ropes} to {name} isn't sealed. {name} will be built without it."
+  )
 }
 
 spec fn is_postable(board: Board, promise: Promise) -> Bool {

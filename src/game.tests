@@ -1262,3 +1262,66 @@ test "a game with moves that are undone at once prints the same as one without t
     }
   }
 }
+
+// These bridges are so cheap that the neighbors often supply them alone, and many can be sealed.
+fn cheap_game(seed: u64) -> Game {
+  var game = start(seed).0
+  game.council.costs = [17; 4]
+  game
+}
+
+fn draw_line(edit rng: random.Rng) -> Text {
+  bridge = Bridge.all[rng.below(4)]
+  match rng.below(20) {
+    0..=8 => draw_move(edit rng, bridge).line()
+    9..=12 => "seal {Bridge.all.filter(_ => rng.below(2) == 0).map(it => "{it.name}").join(" ")}"
+    13..=16 => "undo"
+    17 => "why {bridge.name}"
+    18 => "board"
+    else => "done"
+  }
+}
+
+// Types a line. For each bridge that the reply seals or takes a move back for, expects a warning
+// just if the printed board has it sealed, and the player's promise for it not. Returns those.
+fn Game.expect_warnings(edit self, line: Str) -> List<Text> {
+  reply = @answer(line) else ""
+  shown = @board_screen().split_text("\n\n").list()
+  var warnings = List<Text>()
+  for b, row in @own_rows() {
+    name = Bridge.all[b].title
+    is_meant = reply.contains("{name} is now sealed") or reply.contains("last move for {name}.")
+    if is_meant and shown[b].contains("SEALED") and row is some(words) and words[0] != "sealed" {
+      warnings.push(
+        "Your promise of {words[2]} to {name} isn't sealed. {name} will be built without it."
+      )
+    }
+  }
+
+  expect reply.count("isn't sealed") == warnings.size
+  if not warnings.is_empty() {
+    expect reply.contains("\n{warnings.join("\n")}\nYou've promised")
+  }
+
+  warnings
+}
+
+test "seal and undo warn of all the spare rope that they leave, and no other reply does" {
+  set_time_limit(120s)
+  var told = Set<(Bool, Text)>(), most = 0
+  for seed in 0..u64(400) {
+    var game = cheap_game(seed), rng = random.new(seed)
+    while not game.is_over {
+      line = draw_line(edit rng)
+      warnings = game.expect_warnings(line)
+      for warning in warnings {
+        told.add((line == "undo", warning.cut_text(" to ").1 else ""))
+      }
+
+      most = max(most, warnings.size)
+    }
+  }
+
+  // Both commands warned of each bridge, and one seal warned of several.
+  expect told.size == 2 * 4 and most >= 2
+}
