@@ -24,6 +24,8 @@
 12. A move followed at once by `undo` leaves no trace. The rest of the game goes just as if I'd typed
     neither.
 13. `undo` never changes a neighbor's promise, and never takes back a move from an earlier turn.
+14. When `seal` or `undo` leaves my unsealed promise on a sealed bridge that I named or took a move
+    back for, the reply says so, and it never says so otherwise.
 
 ## Other rules
 - Rope that's called in costs labor, even if its bridge falls short or has rope to spare.
@@ -49,6 +51,9 @@
 - `seal` isn't a move, and can't be undone. Once a move's promise is sealed, `undo` can't take back
   that move, even if it was a repeat, or any before it. It still takes back those after it.
 - `undo` puts back an unsealed promise of mine even if its bridge is sealed, where `give` couldn't.
+- Rule 14's line is `Your promise of 3 to Salt isn't sealed. Salt will be built without it.`, whether
+  the promise is called in or waiting. Such lines come in the board's order, just before
+  `You've promised`.
 - The order of the turns is drawn once for each game. Nothing but a sealed promise is final until
   the last turn of the last round.
 - Only I can seal. It costs nothing, works in any round, and doesn't end my turn.

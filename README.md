@@ -63,6 +63,13 @@ It has to stand alone, with no help but from what's already sealed. If it leans 
 that could be sealed with it, you're told which to name. `undo` can't take back a seal, and stops at
 a move whose promise is sealed.
 
+If your own promise for a bridge leans on rope outside the deal, or is waiting, the bridge may be
+sealed without it. You still pay it if it's called in, so you're warned, and can withdraw it:
+
+    Your promise of 3 to Salt isn't sealed. Salt will be built without it.
+
+You get the same warning when `undo` puts a promise back on a sealed bridge.
+
 ## What's proved
 
 These rules are about what the game works out. Reading what you type, and printing the answers, are
@@ -103,6 +110,9 @@ Sealing:
   in, and doesn't end your turn.
 - An accepted `seal` seals just the bridges that you named, and at least one more promise of yours.
 - A hint to seal more bridges includes those that you named, and taking it works.
+- When `seal` or `undo` leaves your unsealed promise on a sealed bridge that you named or took a
+  move back for, the reply says so, with the right ropes and bridge. That no reply says so otherwise
+  is only tested, in 400 games of drawn lines.
 
 Your neighbors:
 - A computer village changes only its own promises, and never tries to promise more rope than it

@@ -266,9 +266,7 @@ pub fn Game.answer(edit self, line: Str) -> Text? {
     :undo => @undo(before)
     :seal(bridges) => {
       sealing.seal(edit @council, player, bridges) catch e { return screens.refusal(e) }
-      var lines = bridges.map(bridge => screens.handshake(@council, bridge, player))
-      lines.push(screens.standing(@council.settlement(), player, @needs[Int(player)]))
-      lines.join("\n")
+      @seal_reply(bridges)
     }
     :why(bridge) => reasons.explain(before, bridge)
     :board => @board_screen()
@@ -300,10 +298,21 @@ fn Game.undo_reply(self, before: Settlement, slot: Slot) -> Text {
     result.contains(line)
   }
 
+  claim tells_of_spare_rope(result, @council.board, slot.bridge)
+
   heading = "You take back your last move for {slot.bridge.title}."
   news = @aftermath(before, slot.bridge)
   promise = slot.promise else return "{heading}\n{news}"
   "{heading}\n{screens.receipt(@council.settlement(), promise)}\n{news}"
+}
+
+fn Game.seal_reply(self, bridges: [Bridge]) -> Text {
+  claim every bridge in bridges { tells_of_spare_rope(result, @council.board, bridge) }
+
+  var lines = bridges.map(bridge => screens.handshake(@council, bridge, player))
+  lines.append(screens.spare_rope(@council, player, bridges))
+  lines.push(screens.standing(@council.settlement(), player, @needs[Int(player)]))
+  lines.join("\n")
 }
 
 spec fn tells_of_spare_rope(reply: Str, board: Board, bridge: Bridge) -> Bool {
@@ -348,9 +357,12 @@ fn Game.aftermath(self, before: Settlement, moved: Bridge) -> Text {
     result.contains(line)
   }
 
+  claim tells_of_spare_rope(result, @council.board, moved)
+
   after = @council.settlement()
   var lines = screens.ripples(before, after, player)
   lines.append(screens.own_ripples(before, after, player, moved))
+  lines.append(screens.spare_rope(@council, player, [moved]))
   lines.push(screens.standing(after, player, @needs[Int(player)]))
   lines.join("\n")
 }

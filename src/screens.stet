@@ -109,6 +109,18 @@ pub fn handshake(council: Council, bridge: Bridge, player: Village) -> Text {
   "{bridge.title} is now sealed: {wording.listed(shares)}."
 }
 
+// Warns of each promise that the player has for one of these bridges, if the bridge is sealed and
+// the promise isn't.
+pub fn spare_rope(council: Council, player: Village, bridges: [Bridge]) -> List<Text> {
+  board = council.board
+  bridges.filter_map(bridge => {
+    promise = try board.promise(player, bridge)
+    if not board.is_sealed(bridge) or board.sealed.has(promise) { return none }
+    name = bridge.title
+    "Your promise of {promise.ropes} to {name} isn't sealed. {name} will be built without it."
+  })
+}
+
 pub fn refusal(reason: Refusal) -> Text {
   match reason {
     :sealed(bridge) => already_sealed(bridge)
