@@ -1105,7 +1105,7 @@ test "undo takes back the moves after a sealed one, but not that one or any befo
     You take back your last move for Wool.
     You've promised 7 of your 16 ropes. As things stand: 9 trade - 7 labor = 2.
     > undo
-    Nothing to undo.
+    You can't undo your move for Salt, which is sealed, or any before it.
     > withdraw tin
     You've promised 6 of your 16 ropes. As things stand: 9 trade - 6 labor = 3.
     > undo
@@ -1113,11 +1113,29 @@ test "undo takes back the moves after a sealed one, but not that one or any befo
     Your promise of 1 to Tin would be called in.
     You've promised 7 of your 16 ropes. As things stand: 9 trade - 7 labor = 2.
     > undo
-    Nothing to undo.
+    You can't undo your move for Salt, which is sealed, or any before it.
     > board
       |===================| 19 of 19 called in, SEALED
       sealed   You     6 if others give 13
     """)
+}
+
+test "undo says which sealed move stops it, until the turn ends" {
+  first: List<Str> = [
+    "done",
+    "done",
+    "give 5 to tin",
+    "give 6 to salt if others give the rest",
+    "seal salt",
+  ]
+  var game = expect_talks(270, first, """
+    > undo
+    You can't undo your move for Salt, which is sealed, or any before it.
+    > withdraw tin
+    You've promised 6 of your 16 ropes. As things stand: 9 trade - 6 labor = 3.
+    """)
+  game.type_line("done")
+  expect game.answer("undo") == "Nothing to undo."
 }
 
 test "a promise that's withdrawn from a sealed bridge comes back, though it couldn't be given" {
@@ -1176,6 +1194,8 @@ test "spare rope is told after the starred lines, and not once undo has taken it
     You take back your last move for Salt.
       * Salt: That unravels Belu.
     You've promised 1 of your 16 ropes. As things stand: 5 trade - 1 labor = 4.
+    > undo
+    You can't undo your move for Wool, which is sealed, or any before it.
     """)
 }
 
