@@ -210,8 +210,16 @@ pub fn Game.answer(edit self, line: Str) -> Text? {
         and @replaced + [slot] == old @replaced
         and result == @undo_reply(was, slot)
     } else {
-      identical(self, old self) and result == nothing_to_undo
+      identical(self, old self)
     }
+  }
+
+  // It never denies a move that's standing, and it names the one that a seal stops it at.
+  claim if asked is some(:undo) { (result == "Nothing to undo.") == (old @replaced).is_empty() }
+  claim if asked is some(:undo)
+      and (old @replaced).last() is some(slot)
+      and (old self).undoable() is none {
+    result == "You can't undo your move for {slot.bridge.title}, which is sealed, or any before it."
   }
 
   // Neither `seal` nor `undo` leaves the player's unsealed promise on a sealed bridge in silence.

@@ -1216,17 +1216,23 @@ fn Game.expect_undo(edit self, edit kept: List<Snapshot>) -> Undone {
   var twin = copy self
   before = copy @council
   reply = @answer("undo") else ""
-  is_final =
-    kept.last() is some(last) and before.board.sealed.any(it => it.is_for(player, last.moved))
-  if kept.is_empty() or is_final {
-    expect reply == "Nothing to undo." and @council == before
-    return if is_final { :stopped_by_seal } else { :nothing }
+  expect (reply == "Nothing to undo.") == kept.is_empty()
+  snapshot = kept.pop() else {
+    expect @council == before
+    return :nothing
   }
 
-  snapshot = kept.pop() else panic("there's a snapshot")
+  bridge = snapshot.moved
+  if before.board.sealed.any(it => it.is_for(player, bridge)) {
+    expect reply
+      == "You can't undo your move for {bridge.title}, which is sealed, or any before it."
+    expect @council == before
+    kept.push(snapshot)
+    return :stopped_by_seal
+  }
+
   expect @council.board.promises == snapshot.promises
     and @council.board.sealed == before.board.sealed
-  bridge = snapshot.moved
   earlier = snapshot.promises.first_where(it => it.is_for(player, bridge))
   if earlier is not none and before.board.is_sealed(bridge) { return :beside_seal }
   line = match earlier {
