@@ -1,9 +1,7 @@
 # Notes
 
 ## Open questions
-- What should `undo` do after a `seal`? Its ticket doesn't say, and taking back a sealed promise
-  would break rule 10. For now it stops at a move whose promise is sealed, with `Nothing to undo.`
-  It could instead skip that move, but then an older promise might need rope that's now sealed.
+None.
 
 ## Rules that must always hold
 1. My promise is called in only if other promises that are called in meet its condition.
@@ -26,6 +24,7 @@
 13. `undo` never changes a neighbor's promise, and never takes back a move from an earlier turn.
 14. When `seal` or `undo` leaves my unsealed promise on a sealed bridge that I named or took a move
     back for, the reply says so, and it never says so otherwise.
+15. `undo` says `Nothing to undo.` just when no move of this turn is standing.
 
 ## Other rules
 - Rope that's called in costs labor, even if its bridge falls short or has rope to spare.
@@ -46,10 +45,10 @@
   takes back my latest move of this turn that's still standing, and there's no redo. It costs
   nothing, works in any round, and doesn't end my turn.
 - `undo` replies `You take back your last move for Salt.`, and then as an accepted `give` or
-  `withdraw` that put things back would. If it can take nothing back, it replies `Nothing to undo.`
-  and changes nothing.
+  `withdraw` that put things back would. If it can take nothing back, it changes nothing.
 - `seal` isn't a move, and can't be undone. Once a move's promise is sealed, `undo` can't take back
-  that move, even if it was a repeat, or any before it. It still takes back those after it.
+  that move, even if it was a repeat, or any before it. It still takes back those after it, and then
+  replies `You can't undo your move for Salt, which is sealed, or any before it.`
 - `undo` puts back an unsealed promise of mine even if its bridge is sealed, where `give` couldn't.
 - Rule 14's line is `Your promise of 3 to Salt isn't sealed. Salt will be built without it.`, whether
   the promise is called in or waiting. Such lines come in the board's order, just before

@@ -61,7 +61,7 @@ Those promises are final, yours included, so Salt will be built. Everyone haggle
 bridges with the rope that they have left. Only you can seal, and only a deal that you have rope in.
 It has to stand alone, with no help but from what's already sealed. If it leans on other bridges
 that could be sealed with it, you're told which to name. `undo` can't take back a seal, and stops at
-a move whose promise is sealed.
+a move whose promise is sealed, though you can still withdraw your earlier, unsealed promises.
 
 If your own promise for a bridge leans on rope outside the deal, or is waiting, the bridge may be
 sealed without it. You still pay it if it's called in, so you're warned, and can withdraw it:
@@ -100,8 +100,8 @@ Your turn:
 - An accepted `give` or `withdraw` followed at once by `undo` leaves the whole game exactly as it
   was.
 - `undo` takes back your latest move of this turn that isn't undone yet, and never one from an
-  earlier turn. If there's no such move, or its promise is now sealed, it says `Nothing to undo.`
-  and changes nothing.
+  earlier turn. It says `Nothing to undo.` just when there's no such move. If that move's promise is
+  now sealed, it says so and names the bridge. In both cases, it changes nothing.
 
 Sealing:
 - A sealed promise never changes, and other sealed promises meet its condition. Whatever happens

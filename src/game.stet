@@ -47,8 +47,6 @@ const usage = """
   Sealing a bridge makes its promises final, yours included.
   """
 
-const nothing_to_undo = "Nothing to undo."
-
 pub type Game {
   council: Council,
   needs: [Needs; 5],
@@ -290,8 +288,11 @@ pub fn Game.answer(edit self, line: Str) -> Text? {
 
 // Takes back the player's latest move of this turn, unless the promise that it made is now sealed.
 fn Game.undo(edit self, before: Settlement) -> Text {
-  slot = @replaced.last() else return nothing_to_undo
-  @council.board.restore(slot) catch _ { return nothing_to_undo }
+  slot = @replaced.last() else return "Nothing to undo."
+  @council.board.restore(slot) catch _ {
+    return "You can't undo your move for {slot.bridge.title}, which is sealed, or any before it."
+  }
+
   _ = @replaced.pop()
   @undo_reply(before, slot)
 }
