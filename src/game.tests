@@ -906,6 +906,31 @@ test "with all four bridges sealed, the neighbors have nothing left to say" {
   expect game.council.board.promises == before.promises
 }
 
+test "the eager village asks others for the rest when its two neighbors lack the rope" {
+  first: List<Str> = [
+    "done", "give 6 to tin", "seal tin", "done", "give 1 to maize", "seal maize", "done",
+  ]
+  _ = expect_talks(880, first, """
+    > board
+    Wool bridge, worth 5 to you
+      |----------------------- | 0 of 24 called in, 23 offered
+      waiting  Belu   12 if others give 12
+    > give 2 to wool
+    Your promise of 2 to Wool would be called in.
+      * Wool: That triggers Belu, Dorma and Eshi. It's supplied!
+    You've promised 9 of your 16 ropes. As things stand: 16 trade - 9 labor = 7.
+    > seal wool
+    Wool is now sealed: you 2, Belu 12, Dorma 8 and Eshi 2.
+    You've promised 9 of your 16 ropes. As things stand: 16 trade - 9 labor = 7.
+    """)
+}
+
+test "the eager village may ask its two neighbors for exactly all that they have left" {
+  // Belu has 10 ropes sealed for Maize, and Eshi has 7.
+  first: List<Str> = ["done", "done", "done", "give 2 to maize", "seal maize", "done"]
+  _ = expect_talks(405, first, "> board\n  waiting  Chaska  5 if Belu and Eshi give 15\n")
+}
+
 test "the opening and help tell of undo" {
   (dealt, opening) = start(270)
   var game = dealt

@@ -36,6 +36,13 @@ test "the eager village counts on the two neighbors who offer most" (seed: u32) 
   expect wording.condition(promise) == "if Belu and Chaska give 15"
 }
 
+test "even with nothing sealed, the eager village doesn't ask two neighbors for 33" (seed: u32) {
+  var council = council_of([(:belu, "give 16 to salt"), (:chaska, "give 16 to salt")])
+  council.costs[0] = 50
+  promise = spoken(:eager, 3, council, seed)[0]
+  expect wording.condition(promise) == "if others give {50 - promise.ropes}"
+}
+
 test "the miserly village often tries a rope less, once the bridge is supplied" {
   var council = council_of(salt_lacks_three)
   council.board.post(Promise { giver: :eshi, bridge: :salt, ropes: 3 })
