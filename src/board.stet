@@ -35,6 +35,10 @@ pub spec fn total_for(promises: [Promise], bridge: Bridge) -> Int {
   promises.sum(promise => if promise.bridge == bridge { promise.ropes } else { 0 })
 }
 
+spec fn total_given(promises: [Promise], giver: Village, bridge: Bridge) -> Int {
+  promises.sum(promise => if promise.is_for(giver, bridge) { promise.ropes } else { 0 })
+}
+
 pub fn Board.new() -> Board { Board {} }
 
 pub fn Board.promise(self, giver: Village, bridge: Bridge) -> Promise? {
@@ -45,10 +49,17 @@ pub fn Board.promise(self, giver: Village, bridge: Bridge) -> Promise? {
 
 // The ropes that a village has promised to a bridge, which is 0 if it has no promise there.
 pub fn Board.ropes(self, giver: Village, bridge: Bridge) -> Int {
+  claim result <= total_given(@promises, giver, bridge)
+
   @promise(giver, bridge)?.ropes else 0
 }
 
-pub fn Board.total(self, giver: Village) -> Int { Bridge.all.sum(bridge => @ropes(giver, bridge)) }
+pub fn Board.total(self, giver: Village) -> Int {
+  claim result <= stock
+
+  proof bridges_share_the_total(@promises, giver)
+  Bridge.all.sum(bridge => @ropes(giver, bridge))
+}
 
 pub fn Board.is_sealed(self, bridge: Bridge) -> Bool {
   @sealed.any(promise => promise.bridge == bridge)
@@ -292,4 +303,38 @@ proof fn own_are_sealed(promises: [Promise], sealed: [Promise], giver: Village) 
   claim total_promised(kept, giver) == total_promised(found, giver)
 
   if promises.size > 0 { own_are_sealed(promises[..promises.size - 1], sealed, giver) }
+}
+
+// What a village has promised to two open bridges comes out of its unsealed rope.
+pub proof fn open_ropes_are_unsealed(board: Board, giver: Village, one: Bridge, other: Bridge) {
+  require one != other, not board.is_sealed(one), not board.is_sealed(other)
+  claim board.ropes(giver, one) + board.ropes(giver, other) <= board.unsealed_stock(giver)
+
+  open_ropes_fit(board.promises, board.sealed, giver, one, other)
+}
+
+proof fn open_ropes_fit(
+  promises: [Promise],
+  sealed: [Promise],
+  giver: Village,
+  one: Bridge,
+  other: Bridge,
+) {
+  require one != other, every it in sealed { it.bridge != one and it.bridge != other }
+
+  spec found = promises.filter(promise => sealed.has(promise))
+  claim total_given(promises, giver, one) + total_given(promises, giver, other)
+    <= total_promised(promises, giver) - total_promised(found, giver)
+
+  if promises.size > 0 {
+    open_ropes_fit(promises[..promises.size - 1], sealed, giver, one, other)
+  }
+}
+
+proof fn bridges_share_the_total(promises: [Promise], giver: Village) {
+  claim Bridge.all.sum(it => total_given(promises, giver, it)) == total_promised(promises, giver)
+
+  if promises.size > 0 {
+    bridges_share_the_total(promises[..promises.size - 1], giver)
+  }
 }

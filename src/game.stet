@@ -7,7 +7,7 @@ import ./deal { deal }
 import ./ending
 import ./promises { Promise }
 import ./reasons
-import ./rivals { Rival, Temper }
+import ./rivals { Rival, Temper, are_demands_modest, is_within_reach }
 import ./screens
 import ./sealing
 import ./settlement { Settlement, part_is_called }
@@ -60,6 +60,11 @@ pub type Game {
 
   // Every sealed bridge is supplied by sealed rope alone.
   claim sealing.are_seals_supplied(@council)
+
+  // A demand that a computer village keeps from an earlier turn can still be met.
+  claim every village: Village {
+    if village != player { are_demands_modest(@council.board.made_by(village)) }
+  }
 
   // The moves to undo are the player's own, and there's always the rope to take each back in turn.
   claim can_unwind(@council.board.promises, @replaced)
@@ -431,6 +436,11 @@ fn Game.play_rival(edit self, village: Village) -> List<Text> {
     == @council.board.sealed_by(village) + wishes((old @rivals)[Int(village) - 1], old @council)
   claim result == screens.turn((old @council).settlement(), @council.settlement(), village)
 
+  // It never ends its turn asking named neighbors for more rope than they could give.
+  claim every promise in @council.board.made_by(village) {
+    @council.board.sealed.has(promise) or is_within_reach(@council.board, promise)
+  }
+
   // A computer village changes no promises but its own, and neither seals nor unseals any.
   claim @council.board.sealed == (old @council).board.sealed
   claim every other: Village {
@@ -443,6 +453,13 @@ fn Game.play_rival(edit self, village: Village) -> List<Text> {
   edit rival =
     @rivals.first_where(it => it.village == village) else panic("it's a computer village")
   promises = rival.speak(@council)
+  prove are_demands_modest(promises)
+  prove every promise in @council.board.sealed_by(village) {
+    @council.board.made_by(village).has(promise)
+  }
+
+  prove are_demands_modest(@council.board.sealed_by(village))
+  prove are_demands_modest(@council.board.sealed_by(village) + promises)
   @council.board.revise(village, promises) catch _ { panic("a rival stays within its stock") }
   screens.turn(before, @council.settlement(), village)
 }

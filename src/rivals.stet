@@ -1,7 +1,7 @@
 // How a computer village haggles. It knows its own needs, and of the others only what's public.
 import random { Rng }
 import ./bargains { Amount, Bargain, Ropes, can_give }
-import ./board { total_promised }
+import ./board { Board, open_ropes_are_unsealed, total_promised }
 import ./council { Council, Round, rounds }
 import ./promises { Promise, Term, has_no_repeats }
 import ./valley { Bridge, Demand, Needs, Village, stock }
@@ -40,6 +40,11 @@ pub fn Rival.speak(edit self, council: Council) -> List<Promise> {
   claim every promise in result { not council.board.is_sealed(promise.bridge) }
   claim every promise in result { asks_nothing_sealed(council, promise) }
 
+  // It asks no named neighbors for more than they could give, so long as its old demands didn't.
+  claim if are_demands_modest(council.board.made_by(@village)) {
+    every promise in result { is_within_reach(council.board, promise) }
+  }
+
   var prices: Ropes = [0; 4]
   for bridge in Bridge.all { prices[Int(bridge)] = @price(bridge, council.round) }
   bargain = bargains.best(council, @village, prices)
@@ -58,12 +63,37 @@ spec fn asks_nothing_sealed(council: Council, promise: Promise) -> Bool {
   }
 }
 
+pub spec fn is_within_reach(board: Board, promise: Promise) -> Bool {
+  every term in promise.terms { could_be_given(board, promise.giver, term) }
+}
+
+// Sealed rope counts toward a term for rope in all, but is of no use to an open bridge. A village
+// may ask all the others for a bridge's rope, however little they have left.
+spec fn could_be_given(board: Board, asker: Village, term: Term) -> Bool {
+  if term.bridge is none { return term.ropes <= stock * term.neighbors.size }
+  term.neighbors == asker.neighbors()
+    or term.ropes <= term.neighbors.sum(village => stock - total_promised(board.sealed, village))
+}
+
+// Each term for rope in all asks no more than its neighbors have. No seal can change that.
+pub spec fn are_demands_modest(promises: [Promise]) -> Bool {
+  every promise in promises {
+    every term in promise.terms {
+      if term.bridge is none { term.ropes <= stock * term.neighbors.size }
+    }
+  }
+}
+
 // Changes a promise's plain, safe condition to suit the village's temper.
 fn Rival.with_demands(self, council: Council, take promise: Promise, bargain: Bargain) -> Promise {
   proved require can_give(council.board, @village, bargain.gifts)
   proved require not council.board.is_sealed(promise.bridge)
   claim result == Promise { ..old promise, terms: result.terms }
   claim if asks_nothing_sealed(council, old promise) { asks_nothing_sealed(council, result) }
+  claim if are_demands_modest(council.board.made_by(@village))
+      and is_within_reach(council.board, old promise) {
+    is_within_reach(council.board, result)
+  }
 
   is_last = council.round == rounds
   match @temper {
@@ -97,6 +127,8 @@ fn Rival.with_demands(self, council: Council, take promise: Promise, bargain: Ba
 // Asks the two neighbors who offer most to a bridge to keep it up, or for a rope more if it's
 // short.
 fn counting_on_two(council: Council, promise: Promise, bargain: Bargain) -> Term? {
+  claim if result is some(term) { could_be_given(council.board, promise.giver, term) }
+
   ranked = promise.giver.neighbors().sorted_by(it => -council.board.ropes(it, promise.bridge))
   pair = Village.all.filter(village => ranked[..2].has(village))
   offered = pair.sum(village => council.board.ropes(village, promise.bridge))
@@ -109,6 +141,9 @@ fn counting_on_two(council: Council, promise: Promise, bargain: Bargain) -> Term
 // a bargain, only the rope that it would call in counts, so empty promises don't help.
 fn fair_share(council: Council, village: Village, bargain: Bargain) -> Term? {
   proved require can_give(council.board, village, bargain.gifts)
+  claim if result is some(term) {
+    term.bridge is none and could_be_given(council.board, village, term)
+  }
 
   outcome = bargains.outcome_of(council, village, bargain.gifts)
   given: List<Amount> = Village.all.map(it => if bargain.bought.is_empty() {
@@ -127,6 +162,10 @@ fn fair_share(council: Council, village: Village, bargain: Bargain) -> Term? {
 // round, when a neighbor may have no turn left in which to meet it. A sealed promise may be from
 // an earlier round, and what it asks is met for good.
 fn standing_demand(council: Council, village: Village) -> Term? {
+  claim if result is some(term) and are_demands_modest(council.board.made_by(village)) {
+    term.bridge is none and could_be_given(council.board, village, term)
+  }
+
   promise = try council.board.promises.first_where(
     it => it.giver == village and not council.board.sealed.has(it)
   )
@@ -135,8 +174,16 @@ fn standing_demand(council: Council, village: Village) -> Term? {
 
 // Asks the keenest supporter of the promise's bridge for one more rope to the favorite.
 fn favor(council: Council, promise: Promise, favorite: Bridge) -> Term? {
+  proved require favorite != promise.bridge
+  proved require not council.board.is_sealed(favorite)
+    and not council.board.is_sealed(promise.bridge)
+  claim if result is some(term) { could_be_given(council.board, promise.giver, term) }
+
   keenest = try promise.giver.neighbors().max_by(it => council.board.ropes(it, promise.bridge))
   if council.board.ropes(keenest, promise.bridge) == 0 { return none }
+
+  // It has the rope, since it could move one from the promise's bridge.
+  proof open_ropes_are_unsealed(council.board, keenest, promise.bridge, favorite)
   ropes = Demand(council.board.ropes(keenest, favorite) + 1)
   Term { neighbors: [keenest], ropes, bridge: favorite }
 }
