@@ -25,6 +25,8 @@ None.
 14. When `seal` or `undo` leaves my unsealed promise on a sealed bridge that I named or took a move
     back for, the reply says so, and it never says so otherwise.
 15. `undo` says `Nothing to undo.` just when no move of this turn is standing.
+16. A computer village never ends its turn asking one or two named neighbors for more rope than they
+    could give, counting what they've sealed.
 
 ## Other rules
 - Rope that's called in costs labor, even if its bridge falls short or has rope to spare.
@@ -83,6 +85,12 @@ None.
   it with less than the bridges sealed by then would, which is 0 if there are none.
 - A computer village makes no new demand of a named neighbor in the last round. The proud one may
   keep a demand that it has already made.
+- Where its two neighbors couldn't give what it would ask, the eager village asks `others` for the
+  rest, as in the last round. Asking for exactly all that they have is fine. Any village may ask
+  `others` for the rest, however little they have left.
+- Rule 16 goes by each demand alone, so two demands may compete for the same rope. Sealed rope counts
+  toward a demand for rope "in all". A later seal can put a demand out of reach until that village's
+  next turn.
 - Commands ignore case and commas, and any start of a village's or a bridge's name will do. A line
   that isn't understood changes nothing, and doesn't end the turn.
 - `quit`, or the end of the input, leaves with exit code 0, and settles and reveals nothing. A bad

@@ -118,6 +118,8 @@ Your neighbors:
 - A computer village changes only its own promises, and never tries to promise more rope than it
   has. After its turn, none of its unsealed promises is for a sealed bridge, or asks for rope for
   one.
+- A computer village never ends its turn with a demand that one or two named neighbors couldn't meet
+  with the rope that they haven't sealed for other bridges. That goes for each demand alone.
 - A computer village decides from what's public, and from its own needs, temper and luck. What
   you're told of its move comes from the board alone.
 - The reply to any line but `done` is the same whatever your neighbors need.
@@ -149,4 +151,6 @@ The whole game:
   undos.
 - That a computer village's last promises never risk leaving it with less than the bridges sealed by
   then would, which is 0 if there are none, and make no new demand of a named neighbor.
+- That the eager village asks `others` for the rest when its two neighbors lack the rope, and still
+  names them when they have just enough.
 - That careful play wins more often than idling, bluffing or overpaying.

@@ -125,7 +125,7 @@ fn Rival.with_demands(self, council: Council, take promise: Promise, bargain: Ba
 }
 
 // Asks the two neighbors who offer most to a bridge to keep it up, or for a rope more if it's
-// short.
+// short. Returns none if they couldn't give that much.
 fn counting_on_two(council: Council, promise: Promise, bargain: Bargain) -> Term? {
   claim if result is some(term) { could_be_given(council.board, promise.giver, term) }
 
@@ -134,6 +134,7 @@ fn counting_on_two(council: Council, promise: Promise, bargain: Bargain) -> Term
   offered = pair.sum(village => council.board.ropes(village, promise.bridge))
   nudge = if bargain.bought.has(promise.bridge) { 0 } else { 1 }
   ropes = try Demand.of(offered + nudge)
+  if ropes > pair.sum(village => council.board.unsealed_stock(village)) { return none }
   Term { neighbors: pair, ropes, bridge: promise.bridge }
 }
 
