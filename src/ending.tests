@@ -26,7 +26,7 @@ test "the ending shows each bridge's fate, and every village's needs, labor and 
     Eshi     0        9       7     14       0      0      0
     Belu    15 (13)   2 (3)   5      8      15     16     -1
 
-    Belu kept testing how little it could give.
+    Belu is miserly: it likes to test how little it can give.
 
     Dorma wins.
     """

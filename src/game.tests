@@ -353,6 +353,15 @@ test "with no bridge nobody wins, whether the scores tie or a bridge hangs unfin
   expect unfinished.ends_with("\n\nNo bridge is built, and nobody wins.")
 }
 
+test "the ending describes the tempers, in the order of the villages, though nobody gave anything" {
+  expect ending_after(0, []).contains("""
+    Belu is eager: it likes to offer early, and to count on two neighbors.
+    Chaska is miserly: it likes to test how little it can give.
+    Dorma is shrewd: it likes to trade its help for the bridge that it wants most.
+    Eshi is proud: it hates to carry a village that gives too little.
+    """)
+}
+
 test "with one bridge, a player who gave nothing can win" {
   expect ending_after(1, []).ends_with("\n\nYou win, for Anqa!")
 }
