@@ -278,7 +278,15 @@ test "before the ending, nothing is printed but what's public and the player's o
   expect game.is_over and game.council == retelling.council
 }
 
-// Works out what the ending has to say from the deal and the last board, without a Settlement.
+// What's true of a village with this temper, whatever happened in the game.
+table portrait(temper: Temper) -> Str {
+  :eager   => "is eager: it likes to offer early, and to count on two neighbors."
+  :miserly => "is miserly: it likes to test how little it can give."
+  :proud   => "is proud: it hates to carry a village that gives too little."
+  :shrewd  => "is shrewd: it likes to trade its help for the bridge that it wants most."
+}
+
+// Works out all that the ending may say from the deal and the last board, without a Settlement.
 fn expect_true_ending(shown: Str, dealt: Deal, game: Game) {
   promises = game.council.board.promises
   var gifts = [[0; 4]; 5]
@@ -312,9 +320,11 @@ fn expect_true_ending(shown: Str, dealt: Deal, game: Game) {
     expect rows.has("{village.title} {cells.join(" ")} {trade[v]} {gifts[v].sum()} {scores[v]}")
   }
 
-  for rival in game.rivals {
-    expect rows.has("{rival.village.title} {rival.temper.habit}.")
-  }
+  // Beside the bridges, the table with its two headings, and the verdict, it only tells the
+  // tempers.
+  told = filled_lines(shown)
+  expect told[4 + 2 + 5..told.size - 1]
+    == game.rivals.map(rival => "{rival.village.title} {portrait(rival.temper)}")
 
   best = Village.all.filter(village => is_any_built and scores[Int(village)] == scores.max())
   verdict = rows.last() else ""
