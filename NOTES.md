@@ -77,6 +77,9 @@ None.
   bridge that it wants most.
 - Every village's needs add up to 30. A bridge costs 56% to 66% of what it's worth to all five,
   rounded down, and always more than one village has.
+- The ending describes each neighbor's temper, and doesn't say that it acted on it:
+  `Chaska is miserly: it likes to test how little it can give.` The order is Belu, Chaska, Dorma,
+  Eshi.
 - If no bridge is built, the ending's last line is `No bridge is built, and nobody wins.`, whatever
   the scores are, and even if a bridge hangs unfinished.
 - If a bridge is built, villages that tie for the best score share the win, even one that gave

@@ -136,8 +136,8 @@ The whole game:
 
 - Reading what you type, including the words "the rest", and the exit codes.
 - What's printed, beyond the rules above. That includes the numbers and labels on the board, the
-  reasons that `why` gives, and the ending's bridges, needs, gifts, scores and winners. A test works
-  out the ending afresh for whole games.
+  reasons that `why` gives, and the ending's bridges, needs, gifts, scores, tempers and winners. A
+  test works out the ending afresh for whole games.
 - That the game starts with the needs and costs that were dealt, that turns and tempers are drawn,
   and that no turn is skipped.
 - That a computer village is given only its own needs, and luck that has no link to the others'.

@@ -18,7 +18,7 @@ pub fn screen(outcome: Settlement, player: Village, needs: [Needs; 5], rivals: [
 
     What each bridge was worth to each village, and (the ropes it gave):
     {score_table(outcome, needs)}
-    {rivals.map(rival => "{rival.village.title} {rival.temper.habit}.").join("\n")}
+    {rivals.map(rival => character(rival)).join("\n")}
 
     {verdict(outcome.winners(needs), player)}
     """
@@ -61,6 +61,11 @@ fn score_table(outcome: Settlement, needs: [Needs; 5]) -> Text {
   }
 
   unicode.format_table(rows, [:left, :left, :left, :left, :left, :right, :right, :right])
+}
+
+// Tells what a village is like, and not what it did, since a game may never bring out its habit.
+fn character(rival: Rival) -> Text {
+  "{rival.village.title} is {rival.temper.name}: it {rival.temper.habit}."
 }
 
 fn verdict(best: [Village], player: Village) -> Text {

@@ -9,10 +9,10 @@ import ./valley { Bridge, Demand, Needs, Village, stock }
 // `opening` and `closing` are the share of a bridge's worth that a village will pay in the first
 // and last rounds. `shaving` is how often it tries a rope less. All three are in percent.
 pub table Temper | opening: Int | closing: Int | shaving: Int | habit: Str {
-  eager          | 50           | 85           | 20           | "offered early, and counted on two neighbors"
-  miserly        | 25           | 70           | 80           | "kept testing how little it could give"
-  proud          | 40           | 80           | 30           | "wouldn't carry a village that gave too little"
-  shrewd         | 40           | 75           | 40           | "traded its help for the bridge that it wanted most"
+  eager          | 50           | 85           | 20           | "likes to offer early, and to count on two neighbors"
+  miserly        | 25           | 70           | 80           | "likes to test how little it can give"
+  proud          | 40           | 80           | 30           | "hates to carry a village that gives too little"
+  shrewd         | 40           | 75           | 40           | "likes to trade its help for the bridge that it wants most"
 }
 
 pub type Rival {
