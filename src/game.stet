@@ -476,11 +476,21 @@ pub fn replies_keep_secrets(take game: Game, take other: Game, line: Str) -> Pro
   proved require game.is_players_turn()
   claim result
 
-  if game.is_over or understood(line, game.council.costs) is some(:done) { return proof_only(true) }
+  asked = understood(line, game.council.costs)
+  if game.is_over or asked is some(:done) { return proof_only(true) }
   var twin = Game { ..game, needs: other.needs, rivals: other.rivals }
   twin.needs[Int(player)] = game.needs[Int(player)]
   reply = game.answer(line)
   twins_reply = twin.answer(line)
+
+  // The search is only short enough when it takes one kind of line at a time.
+  spec is_alike = reply == twins_reply and identical(game.council, twin.council)
+  prove if asked is none { is_alike }
+  prove if asked is some(:give(_)) { is_alike }
+  prove if asked is some(:withdraw(_)) { is_alike }
+  prove if asked is some(:undo) { is_alike }
+  prove if asked is some(:seal(_)) { is_alike }
+  prove if asked is some(:why(_) | :board | :help | :quit) { is_alike }
   prove game.replaced == twin.replaced
   proof_only(
     reply == twins_reply
