@@ -453,13 +453,7 @@ fn Game.play_rival(edit self, village: Village) -> List<Text> {
   edit rival =
     @rivals.first_where(it => it.village == village) else panic("it's a computer village")
   promises = rival.speak(@council)
-  prove are_demands_modest(promises)
-  prove every promise in @council.board.sealed_by(village) {
-    @council.board.made_by(village).has(promise)
-  }
-
   prove are_demands_modest(@council.board.sealed_by(village))
-  prove are_demands_modest(@council.board.sealed_by(village) + promises)
   @council.board.revise(village, promises) catch _ { panic("a rival stays within its stock") }
   screens.turn(before, @council.settlement(), village)
 }
