@@ -1,7 +1,8 @@
 # Notes
 
 ## Open questions
-None.
+- Should rule 16 add up a village's demands for different bridges? For now each demand is judged
+  alone, as in the ticket's example, so two that can each be met may compete for the same rope.
 
 ## Rules that must always hold
 1. My promise is called in only if other promises that are called in meet its condition.
@@ -52,8 +53,8 @@ None.
   that move, even if it was a repeat, or any before it. It still takes back those after it, and then
   replies `You can't undo your move for Salt, which is sealed, or any before it.`
 - `undo` puts back an unsealed promise of mine even if its bridge is sealed, where `give` couldn't.
-- Rule 14's line is `Your promise of 3 to Salt isn't sealed. Salt will be built without it.`, whether
-  the promise is called in or waiting. Such lines come in the board's order, just before
+- Rule 14's line is `Your promise of 3 to Salt isn't sealed. Salt will be built without it.`,
+  whether the promise is called in or waiting. Such lines come in the board's order, just before
   `You've promised`.
 - The order of the turns is drawn once for each game. Nothing but a sealed promise is final until
   the last turn of the last round.
@@ -91,9 +92,7 @@ None.
 - Where its two neighbors couldn't give what it would ask, the eager village asks `others` for the
   rest, as in the last round. Asking for exactly all that they have is fine. Any village may ask
   `others` for the rest, however little they have left.
-- Rule 16 goes by each demand alone, so two demands may compete for the same rope. Sealed rope counts
-  toward a demand for rope "in all". A later seal can put a demand out of reach until that village's
-  next turn.
+- A seal can put a neighbor's demand out of reach. That demand stays until the neighbor's next turn.
 - Commands ignore case and commas, and any start of a village's or a bridge's name will do. A line
   that isn't understood changes nothing, and doesn't end the turn.
 - `quit`, or the end of the input, leaves with exit code 0, and settles and reveals nothing. A bad

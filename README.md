@@ -101,7 +101,7 @@ Your turn:
   was.
 - `undo` takes back your latest move of this turn that isn't undone yet, and never one from an
   earlier turn. It says `Nothing to undo.` just when there's no such move. If that move's promise is
-  now sealed, it says so and names the bridge. In both cases, it changes nothing.
+  now sealed, it refuses and names the bridge. In both cases, it changes nothing.
 
 Sealing:
 - A sealed promise never changes, and other sealed promises meet its condition. Whatever happens
@@ -111,8 +111,7 @@ Sealing:
 - An accepted `seal` seals just the bridges that you named, and at least one more promise of yours.
 - A hint to seal more bridges includes those that you named, and taking it works.
 - When `seal` or `undo` leaves your unsealed promise on a sealed bridge that you named or took a
-  move back for, the reply says so, with the right ropes and bridge. That no reply says so otherwise
-  is only tested, in 400 games of drawn lines.
+  move back for, the reply says so, with the right ropes and bridge.
 
 Your neighbors:
 - A computer village changes only its own promises, and never tries to promise more rope than it
@@ -147,8 +146,10 @@ The whole game:
 - Which seals are accepted, just which promises they take, the reason for a refusal, and that a hint
   adds the fewest and earliest bridges. 9,000 drawn seals are compared with a plain model.
 - That after its first line, the reply to `undo` is what you'd get by typing the `give` or
-  `withdraw` that puts things back. The two are compared in 100 games of drawn moves, seals and
-  undos.
+  `withdraw` that puts things back, where that would be accepted. The two are compared in 100 games
+  of drawn moves, seals and undos.
+- That no reply warns of an unsealed promise but those in the rule above, and where the warnings
+  come. Every reply is compared with the printed board in 400 games of drawn lines.
 - That a computer village's last promises never risk leaving it with less than the bridges sealed by
   then would, which is 0 if there are none, and make no new demand of a named neighbor.
 - That the eager village asks `others` for the rest when its two neighbors lack the rope, and still
