@@ -1,9 +1,5 @@
 # Notes
 
-## Open questions
-- Should rule 16 add up a village's demands for different bridges? For now each demand is judged
-  alone, as in the ticket's example, so two that can each be met may compete for the same rope.
-
 ## Rules that must always hold
 1. My promise is called in only if other promises that are called in meet its condition.
 2. No promise is left out that could have joined them, alone or together with others.
@@ -27,7 +23,8 @@
     back for, the reply says so, and it never says so otherwise.
 15. `undo` says `Nothing to undo.` just when no move of this turn is standing.
 16. A computer village never ends its turn asking one or two named neighbors for more rope than they
-    could give, counting what they've sealed.
+    could give, counting what they've sealed. Each demand is judged alone, and a village's demands
+    for different bridges aren't added up.
 
 ## Other rules
 - Rope that's called in costs labor, even if its bridge falls short or has rope to spare.
