@@ -11,6 +11,27 @@ type Style = idle | bluffing | generous | steady | careful
 
 fn Game.type_line(edit self, line: Str) { _ = @answer(line) }
 
+fn Game.type_lines(edit self, lines: [Str]) {
+  for line in lines { @type_line(line) }
+}
+
+// A game in which the player has typed these lines.
+fn game_after(seed: u64, lines: [Str]) -> Game {
+  var game = start(seed).0
+  game.type_lines(lines)
+  game
+}
+
+// Types each line that follows "> ", and expects the reply below it. Of the board, only the given
+// part is expected.
+fn Game.expect_talks(edit self, talks: Str) {
+  for exchange in talks.trim_prefix("> ").split_text("\n> ") {
+    (line, some(expected)) = exchange.cut('\n') else panic("each line has a reply")
+    reply = @answer(line) else ""
+    if line == "board" { expect reply.contains(expected) } else { expect reply == expected }
+  }
+}
+
 // Promises a share of each bridge's worth, in percent, for as long as the rope lasts.
 fn Game.bid(edit self, share: Int, covered: [Bridge]) {
   needs = @needs[Int(player)]
@@ -394,68 +415,67 @@ test "why answers for the bridge that's named" {
 
 test "the player is told what each promise and withdrawal sets off" {
   // This is the example in README.md.
-  var game = start(270).0
-  for _ in 0..2 { game.type_line("done") }
-  expect game.answer("give 6 to salt if others give the rest") == """
+  var game = game_after(270, ["done", "done"])
+  game.expect_talks("""
+    > give 6 to salt if others give the rest
     Your promise of 6 to Salt would be called in.
       * Salt: That triggers Belu, Chaska and Eshi. It's supplied!
     You've promised 6 of your 16 ropes. As things stand: 9 trade - 6 labor = 3.
-    """
-  expect game.answer("withdraw salt") == """
+    > withdraw salt
       * Salt: That unravels Belu, Chaska and Eshi. It falls short!
     You've promised 0 of your 16 ropes. As things stand: 0 trade - 0 labor = 0.
-    """
-  expect game.answer("give 5 to salt if others give the rest") == """
+    > give 5 to salt if others give the rest
     Your promise of 5 to Salt is waiting.
     You've promised 5 of your 16 ropes. As things stand: 0 trade - 0 labor = 0.
-    """
+    """)
 }
 
 test "the player is told when a promise for Salt calls in its own for Tin" {
-  var game = start(270).0
-  for line in ["done", "done", "give 5 to tin if belu gives 4 to salt"] { game.type_line(line) }
-  expect game.answer("give 6 to salt if others give the rest") == """
+  var game = game_after(270, ["done", "done", "give 5 to tin if belu gives 4 to salt"])
+  game.expect_talks("""
+    > give 6 to salt if others give the rest
     Your promise of 6 to Salt would be called in.
       * Salt: That triggers Belu, Chaska and Eshi. It's supplied!
     Your promise of 5 to Tin would now be called in.
     You've promised 11 of your 16 ropes. As things stand: 9 trade - 11 labor = -2.
-    """
+    """)
 
-  // Tin stays called in, so these two don't mention it.
-  expect game.answer("give 7 to salt if others give the rest") == """
+  // Tin stays called in, so the next two replies don't mention it.
+  game.expect_talks("""
+    > give 7 to salt if others give the rest
     Your promise of 7 to Salt would be called in.
     You've promised 12 of your 16 ropes. As things stand: 9 trade - 12 labor = -3.
-    """
-  expect game.answer("give 12 to salt")
-    == "You have only 11 ropes free. Lower or withdraw another promise."
-
-  expect game.answer("withdraw salt") == """
+    > give 12 to salt
+    You have only 11 ropes free. Lower or withdraw another promise.
+    > withdraw salt
       * Salt: That unravels Belu, Chaska and Eshi. It falls short!
     Your promise of 5 to Tin is now waiting.
     You've promised 5 of your 16 ropes. As things stand: 0 trade - 0 labor = 0.
-    """
+    """)
 }
 
 test "the player's promises that changed are told in the order of the bridges" {
-  var game = start(270).0
-  for _ in 0..2 { game.type_line("done") }
-  game.type_line("give 2 to tin if eshi gives 8 in all")
-  game.type_line("give 1 to maize if belu gives 16")
-  game.type_line("give 3 to wool if belu gives 4 to salt")
-  expect game.answer("give 6 to salt") == """
+  var game = game_after(270, [
+    "done",
+    "done",
+    "give 2 to tin if eshi gives 8 in all",
+    "give 1 to maize if belu gives 16",
+    "give 3 to wool if belu gives 4 to salt",
+  ])
+  game.expect_talks("""
+    > give 6 to salt
     Your promise of 6 to Salt would be called in.
       * Salt: That triggers Belu, Chaska and Eshi. It's supplied!
     Your promise of 3 to Wool would now be called in.
     Your promise of 2 to Tin would now be called in.
     You've promised 12 of your 16 ropes. As things stand: 9 trade - 11 labor = -2.
-    """
-  expect game.answer("give 5 to salt") == """
+    > give 5 to salt
     Your promise of 5 to Salt would be called in.
       * Salt: That unravels Belu, Chaska and Eshi. It falls short!
     Your promise of 3 to Wool is now waiting.
     Your promise of 2 to Tin is now waiting.
     You've promised 11 of your 16 ropes. As things stand: 0 trade - 5 labor = -5.
-    """
+    """)
 }
 
 // The player's row under each bridge on the printed board, as in ["waiting", "You", "5", …].
@@ -546,23 +566,9 @@ test "a game fits in 80 columns" (seed: u64) {
   expect shown.lines().filter(line => line.size > 80).is_empty()
 }
 
-// Types the first lines, and then each line that follows "> ", and expects the reply below it. Of
-// the board, only the given part is expected.
-fn expect_talks(seed: u64, first: [Str], talks: Str) -> Game {
-  var game = start(seed).0
-  for line in first { game.type_line(line) }
-  for exchange in talks.trim_prefix("> ").split_text("\n> ") {
-    (line, some(expected)) = exchange.cut('\n') else panic("each line has a reply")
-    reply = game.answer(line) else ""
-    if line == "board" { expect reply.contains(expected) } else { expect reply == expected }
-  }
-
-  game
-}
-
 test "a sealed promise is final, and its rope isn't free" {
-  first: List<Str> = ["done", "done", "give 6 to salt if others give the rest"]
-  _ = expect_talks(270, first, """
+  var game = game_after(270, ["done", "done", "give 6 to salt if others give the rest"])
+  game.expect_talks("""
     > seal salt
     Salt is now sealed: you 6, Belu 4, Chaska 1 and Eshi 8.
     You've promised 6 of your 16 ropes. As things stand: 9 trade - 6 labor = 3.
@@ -593,8 +599,8 @@ test "a sealed promise is final, and its rope isn't free" {
 }
 
 test "a seal that's refused or misread changes nothing" {
-  first: List<Str> = ["done", "done"]
-  _ = expect_talks(270, first, """
+  var game = game_after(270, ["done", "done"])
+  game.expect_talks("""
     > seal salt
     Salt isn't supplied.
     > give 6 to salt if others give the rest
@@ -623,8 +629,8 @@ test "a seal that's refused or misread changes nothing" {
 }
 
 test "the player needs rope called in to seal a supplied bridge" {
-  first: List<Str> = ["done", "done"]
-  _ = expect_talks(8, first, """
+  var game = game_after(8, ["done", "done"])
+  game.expect_talks("""
     > seal maize
     You have no rope called in for that.
     > give 1 to maize if belu gives 16 to tin
@@ -649,8 +655,9 @@ test "the player needs rope called in to seal a supplied bridge" {
 }
 
 test "a deal can lean on an unsupplied bridge, or on one that can be sealed with it" {
-  first: List<Str> = ["done", "done", "give 3 to salt if others give the rest", "give 2 to wool"]
-  _ = expect_talks(10, first, """
+  var game =
+    game_after(10, ["done", "done", "give 3 to salt if others give the rest", "give 2 to wool"])
+  game.expect_talks("""
     > seal salt
     That leans on rope that can't be sealed.
     > withdraw wool
@@ -673,14 +680,14 @@ test "a deal can lean on an unsupplied bridge, or on one that can be sealed with
 }
 
 test "the hint adds the fewest bridges, and a later seal leans on an earlier one" {
-  first: List<Str> = [
+  var game = game_after(21, [
     "done",
     "done",
     "give 7 to salt if others give the rest",
     "give 4 to maize if others give the rest",
     "give 2 to tin if others give the rest",
-  ]
-  _ = expect_talks(21, first, """
+  ])
+  game.expect_talks("""
     > seal tin
     That leans on other bridges. Try: seal salt and tin
     > seal maize
@@ -698,14 +705,14 @@ test "the hint adds the fewest bridges, and a later seal leans on an earlier one
 }
 
 test "a hint can add two bridges" {
-  first: List<Str> = [
+  var game = game_after(98, [
     "done",
     "done",
     "give 1 to salt if others give the rest",
     "give 2 to wool if others give the rest",
     "give 6 to maize if others give the rest",
-  ]
-  _ = expect_talks(98, first, """
+  ])
+  game.expect_talks("""
     > seal salt
     That leans on other bridges. Try: seal salt, wool and maize
     > seal salt, wool and maize
@@ -717,8 +724,9 @@ test "a hint can add two bridges" {
 }
 
 test "a promise that leans on another bridge stays ordinary" {
-  first: List<Str> = ["done", "done", "give 2 to wool if others give the rest", "give 3 to salt"]
-  _ = expect_talks(0, first, """
+  var game =
+    game_after(0, ["done", "done", "give 2 to wool if others give the rest", "give 3 to salt"])
+  game.expect_talks("""
     > seal wool
     Wool is now sealed: you 2, Belu 1, Chaska 4 and Eshi 10.
     You've promised 5 of your 16 ropes. As things stand: 1 trade - 5 labor = -4.
@@ -744,8 +752,8 @@ test "a promise that leans on another bridge stays ordinary" {
 }
 
 test "a seal tells of the player's promise that it leaves out, whether called in or waiting" {
-  first: List<Str> = ["done", "done", "done", "give 5 to maize"]
-  _ = expect_talks(1, first, """
+  var game = game_after(1, ["done", "done", "done", "give 5 to maize"]), twin = copy game
+  game.expect_talks("""
     > give 3 to salt if chaska gives 1 to wool
     Your promise of 3 to Salt would be called in.
     You've promised 8 of your 16 ropes. As things stand: 16 trade - 8 labor = 8.
@@ -760,7 +768,7 @@ test "a seal tells of the player's promise that it leaves out, whether called in
     > withdraw salt
     You've promised 5 of your 16 ropes. As things stand: 16 trade - 5 labor = 11.
     """)
-  _ = expect_talks(1, first, """
+  twin.expect_talks("""
     > give 11 to salt if belu gives 16 to tin
     Your promise of 11 to Salt is waiting.
     You've promised 16 of your 16 ropes. As things stand: 16 trade - 5 labor = 11.
@@ -773,7 +781,7 @@ test "a seal tells of the player's promise that it leaves out, whether called in
 }
 
 test "a bridge can be sealed on the last turn" {
-  first: List<Str> = [
+  var game = game_after(43, [
     "done",
     "done",
     "done",
@@ -781,8 +789,8 @@ test "a bridge can be sealed on the last turn" {
     "done",
     "give 8 to salt if others give the rest",
     "give 2 to wool if others give the rest",
-  ]
-  var game = expect_talks(43, first, """
+  ])
+  game.expect_talks("""
     > seal wool
     That leans on other bridges. Try: seal salt and wool
     > seal salt
@@ -926,10 +934,10 @@ test "with all four bridges sealed, the neighbors have nothing left to say" {
 }
 
 test "the eager village asks others for the rest when its two neighbors lack the rope" {
-  first: List<Str> = [
+  var game = game_after(880, [
     "done", "give 6 to tin", "seal tin", "done", "give 1 to maize", "seal maize", "done",
-  ]
-  _ = expect_talks(880, first, """
+  ])
+  game.expect_talks("""
     > board
     Wool bridge, worth 5 to you
       |----------------------- | 0 of 24 called in, 23 offered
@@ -946,8 +954,8 @@ test "the eager village asks others for the rest when its two neighbors lack the
 
 test "the eager village may ask its two neighbors for exactly all that they have left" {
   // Belu has 10 ropes sealed for Maize, and Eshi has 7.
-  first: List<Str> = ["done", "done", "done", "give 2 to maize", "seal maize", "done"]
-  _ = expect_talks(405, first, "> board\n  waiting  Chaska  5 if Belu and Eshi give 15\n")
+  var game = game_after(405, ["done", "done", "done", "give 2 to maize", "seal maize", "done"])
+  game.expect_talks("> board\n  waiting  Chaska  5 if Belu and Eshi give 15\n")
 }
 
 test "the opening and help tell of undo" {
@@ -959,9 +967,10 @@ test "the opening and help tell of undo" {
 }
 
 test "undo takes back a new promise, and there's no redo" {
-  _ = expect_talks(270, [], "> undo\nNothing to undo.")
-  first: List<Str> = ["undo", "done", "done"]
-  _ = expect_talks(270, first, """
+  var game = start(270).0
+  game.expect_talks("> undo\nNothing to undo.")
+  game.type_lines(["done", "done"])
+  game.expect_talks("""
     > give 6 to salt if others give the rest
     Your promise of 6 to Salt would be called in.
       * Salt: That triggers Belu, Chaska and Eshi. It's supplied!
@@ -982,13 +991,13 @@ test "undo takes back a new promise, and there's no redo" {
 }
 
 test "each undo goes one move further back, and a repeat is a move" {
-  first: List<Str> = [
+  var game = game_after(270, [
     "done",
     "done",
     "give 6 to salt if others give the rest",
     "give 5 to salt if others give the rest",
-  ]
-  _ = expect_talks(270, first, """
+  ])
+  game.expect_talks("""
     > undo
     You take back your last move for Salt.
     Your promise of 6 to Salt would be called in.
@@ -1017,15 +1026,15 @@ test "each undo goes one move further back, and a repeat is a move" {
 }
 
 test "undo tells of the player's other promises that it changes" {
-  first: List<Str> = [
+  var game = game_after(21, [
     "done",
     "done",
     "give 7 to salt if others give the rest",
     "give 4 to maize if others give the rest",
     "give 2 to tin if others give the rest",
     "withdraw tin",
-  ]
-  _ = expect_talks(21, first, """
+  ])
+  game.expect_talks("""
     > undo
     You take back your last move for Tin.
     Your promise of 2 to Tin would be called in.
@@ -1054,8 +1063,9 @@ test "undo tells of the player's other promises that it changes" {
 }
 
 test "undo goes back to the start of the turn, and restores a condition word for word" {
-  first: List<Str> = ["give 4 to tin if belu and chaska give 5 and eshi gives 2 in all", "done"]
-  _ = expect_talks(10, first, """
+  var game =
+    game_after(10, ["give 4 to tin if belu and chaska give 5 and eshi gives 2 in all", "done"])
+  game.expect_talks("""
     > undo
     Nothing to undo.
     > give 1 to tin
@@ -1085,7 +1095,7 @@ test "undo goes back to the start of the turn, and restores a condition word for
 }
 
 test "a line that's refused, misread or only asks isn't a move" {
-  first: List<Str> = [
+  var game = game_after(98, [
     "give 16 to salt",
     "withdraw salt",
     "give 10 to wool",
@@ -1095,8 +1105,8 @@ test "a line that's refused, misread or only asks isn't a move" {
     "why wool",
     "help",
     "",
-  ]
-  _ = expect_talks(98, first, """
+  ])
+  game.expect_talks("""
     > undo salt
     Expected the end of the line, but found "salt".
     > UNDO,
@@ -1111,11 +1121,9 @@ test "a line that's refused, misread or only asks isn't a move" {
 
 test "undo works in the first round and the last, and the game ends as if the moves weren't made" {
   var game = start(43).0, twin = start(43).0
-  for line in ["give 16 to tin", "undo"] { game.type_line(line) }
+  game.type_lines(["give 16 to tin", "undo"])
   expect game.answer("done") == twin.answer("done")
-  for line in ["give 3 to wool", "give 9 to maize if others give the rest", "undo", "undo"] {
-    game.type_line(line)
-  }
+  game.type_lines(["give 3 to wool", "give 9 to maize if others give the rest", "undo", "undo"])
 
   for _ in 0..4 { expect game.answer("done") == twin.answer("done") }
   for line in ["give 8 to salt if others give the rest", "give 2 to wool if others give the rest"] {
@@ -1123,7 +1131,8 @@ test "undo works in the first round and the last, and the game ends as if the mo
   }
 
   game.type_line("withdraw salt")
-  expect game.answer("undo") == """
+  game.expect_talks("""
+    > undo
     You take back your last move for Salt.
     Your promise of 8 to Salt would be called in.
       * Salt: That triggers Chaska and Eshi. It's supplied!
@@ -1131,20 +1140,20 @@ test "undo works in the first round and the last, and the game ends as if the mo
       * Maize: That triggers Dorma.
     Your promise of 2 to Wool would now be called in.
     You've promised 10 of your 16 ropes. As things stand: 15 trade - 10 labor = 5.
-    """
+    """)
   expect game.answer("done") == twin.answer("done") and game.is_over
 }
 
 test "undo takes back the moves after a sealed one, but not that one or any before it" {
-  first: List<Str> = [
+  var game = game_after(270, [
     "done",
     "done",
     "give 1 to tin",
     "give 6 to salt if others give the rest",
     "give 2 to wool",
     "seal salt",
-  ]
-  _ = expect_talks(270, first, """
+  ])
+  game.expect_talks("""
     > undo
     You take back your last move for Wool.
     You've promised 7 of your 16 ropes. As things stand: 9 trade - 7 labor = 2.
@@ -1165,21 +1174,21 @@ test "undo takes back the moves after a sealed one, but not that one or any befo
 }
 
 test "undo says which sealed move stops it, until the turn ends" {
-  first: List<Str> = [
+  var game = game_after(270, [
     "done",
     "done",
     "give 5 to tin",
     "give 6 to salt if others give the rest",
     "seal salt",
-  ]
-  var game = expect_talks(270, first, """
+  ])
+  game.expect_talks("""
     > undo
     You can't undo your move for Salt, which is sealed, or any before it.
     > withdraw tin
     You've promised 6 of your 16 ropes. As things stand: 9 trade - 6 labor = 3.
     """)
   game.type_line("done")
-  expect game.answer("undo") == "Nothing to undo."
+  game.expect_talks("> undo\nNothing to undo.")
 }
 
 test "a promise that's withdrawn from a sealed bridge comes back, though it couldn't be given" {
@@ -1189,25 +1198,26 @@ test "a promise that's withdrawn from a sealed bridge comes back, though it coul
     game.council.board.revise(village, bargains.as_promises(village, [5, 0, 0, 4]))
   }
 
-  for line in ["give 1 to tin", "give 2 to salt if belu gives 16", "seal salt and tin"] {
-    game.type_line(line)
-  }
+  game.type_lines(["give 1 to tin", "give 2 to salt if belu gives 16", "seal salt and tin"])
 
   before = copy game
   game.type_line("withdraw salt")
-  expect game.answer("give 2 to salt if belu gives 16") == "Salt is sealed."
-  expect game.answer("undo") == """
+  game.expect_talks("""
+    > give 2 to salt if belu gives 16
+    Salt is sealed.
+    > undo
     You take back your last move for Salt.
     Your promise of 2 to Salt is waiting.
     Your promise of 2 to Salt isn't sealed. Salt will be built without it.
     You've promised 3 of your 16 ropes. As things stand: 15 trade - 1 labor = 14.
-    """
+    """)
   expect game.council == before.council
 }
 
 test "undo says that the rope it puts back on a sealed bridge is spare" {
-  first: List<Str> = ["done", "done", "done", "give 5 to maize", "give 3 to salt", "withdraw salt"]
-  _ = expect_talks(1, first, """
+  var game =
+    game_after(1, ["done", "done", "done", "give 5 to maize", "give 3 to salt", "withdraw salt"])
+  game.expect_talks("""
     > seal salt and maize
     Salt is now sealed: Belu 7, Chaska 11 and Dorma 9.
     Maize is now sealed: you 5, Belu 9, Dorma 3 and Eshi 6.
@@ -1225,9 +1235,9 @@ test "undo says that the rope it puts back on a sealed bridge is spare" {
 }
 
 test "spare rope is told after the starred lines, and not once undo has taken it away" {
-  first: List<Str> =
-    List.filled(5, "done") + ["give 1 to wool", "give 5 to salt", "withdraw salt", "seal salt wool"]
-  _ = expect_talks(102, first, """
+  var game = game_after(102, List.filled(5, "done"))
+  game.type_lines(["give 1 to wool", "give 5 to salt", "withdraw salt", "seal salt wool"])
+  game.expect_talks("""
     > undo
     You take back your last move for Salt.
     Your promise of 5 to Salt would be called in.
