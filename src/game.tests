@@ -267,7 +267,14 @@ fn Game.make_moves(edit self, moves: Turn) {
   for move in moves.filter(it => it is not :done) { @type_line(move.line()) }
 }
 
-const ending_title = "=== The promises are called in ==="
+// The reply to `done`, cut at the ending's title if it has one.
+type DoneReply { talks: Text, ending: Text? }
+
+fn Game.type_done(edit self) -> DoneReply {
+  reply = @answer("done") else panic("done has a reply")
+  (talks, ending) = reply.cut_text("=== The promises are called in ===")
+  DoneReply { talks, ending }
+}
 
 test "before the ending, nothing is printed but what's public and the player's own needs" (
   seed: u64,
@@ -290,10 +297,9 @@ test "before the ending, nothing is printed but what's public and the player's o
     }
 
     retelling.council.board = game.council.board
-    reply = game.answer("done") else panic("done has a reply")
-    (talks, revealed) = reply.cut_text(ending_title)
-    expect filled_lines(talks) == retelling.play_on()
-    expect (revealed is not none) == game.is_over
+    reply = game.type_done()
+    expect filled_lines(reply.talks) == retelling.play_on()
+    expect (reply.ending is not none) == game.is_over
   }
 
   expect game.is_over and game.council == retelling.council
@@ -308,8 +314,9 @@ table portrait(temper: Temper) -> Str {
 }
 
 // Works out all that the ending may say from the deal and the last board, without a Settlement.
-fn expect_true_ending(shown: Str, dealt: Deal, game: Game) {
-  promises = game.council.board.promises
+fn Game.expect_true_ending(self, seed: u64, shown: Str) {
+  dealt = dealt_for(seed)
+  promises = @council.board.promises
   var gifts = [[0; 4]; 5]
   for i, is_called in call_in(promises) {
     if is_called {
@@ -345,7 +352,7 @@ fn expect_true_ending(shown: Str, dealt: Deal, game: Game) {
   // tempers.
   told = filled_lines(shown)
   expect told[4 + 2 + 5..told.size - 1]
-    == game.rivals.map(rival => "{rival.village.title} {portrait(rival.temper)}")
+    == @rivals.map(rival => "{rival.village.title} {portrait(rival.temper)}")
 
   best = Village.all.filter(village => is_any_built and scores[Int(village)] == scores.max())
   verdict = rows.last() else ""
@@ -357,14 +364,14 @@ fn expect_true_ending(shown: Str, dealt: Deal, game: Game) {
 
 test "a game's ending agrees with the deal and the last board" (seed: u64, turns: Turns) {
   set_time_limit(120s)
-  var game = start(seed).0, reply = ""
+  var game = start(seed).0, shown = ""
   for moves in turns {
     game.bid(50, [])  // With this much help, most games build something.
     game.make_moves(moves)
-    reply = game.answer("done") else panic("done has a reply")
+    shown = game.type_done().ending else ""
   }
 
-  expect_true_ending(reply.cut_text(ending_title).1 else "", dealt_for(seed), game)
+  game.expect_true_ending(seed, shown)
 }
 
 // Plays a game in which the player does nothing before its last turn, and checks the ending.
@@ -372,8 +379,8 @@ fn ending_after(seed: u64, last_turn: Turn) -> Text {
   var game = start(seed).0
   for _ in 1..rounds { game.type_line("done") }
   game.make_moves(last_turn)
-  shown = (game.answer("done") else "").cut_text(ending_title).1 else ""
-  expect_true_ending(shown, dealt_for(seed), game)
+  shown = game.type_done().ending else ""
+  game.expect_true_ending(seed, shown)
   shown
 }
 
@@ -397,11 +404,16 @@ test "with one bridge, a player who gave nothing can win" {
   expect ending_after(1, []).ends_with("\n\nYou win, for Anqa!")
 }
 
-test "the opening and help say that nobody wins without a bridge" {
+test "the opening and help tell of sealing and undo, and that nobody wins without a bridge" {
   (dealt, opening) = start(270)
   var game = dealt
-  rule = "\nThe best score wins, but if no bridge is built, nobody does.\n"
-  expect opening.contains(rule) and (game.answer("help") else "").contains(rule)
+  passage = each(
+    "\nThe best score wins, but if no bridge is built, nobody does.\n",
+    "take a promise back\n{"undo".pad_end(45)}take back your last move\n",
+    "take back your last move\n{"seal salt".pad_end(45)}shake hands on a supplied bridge\n",
+    "waiting.\nSealing a bridge makes its promises final, yours included.",
+  )
+  expect opening.contains(passage) and (game.answer("help") else "").contains(passage)
 }
 
 test "why answers for the bridge that's named" {
@@ -802,23 +814,12 @@ test "a bridge can be sealed on the last turn" {
     > withdraw wool
     Wool is sealed.
     """)
-  expect_true_ending(
-    (game.answer("done") else "").cut_text(ending_title).1 else "",
-    dealt_for(43),
-    game,
-  )
+  shown = game.type_done().ending else ""
+  game.expect_true_ending(43, shown)
 }
 
-test "the prompts, the opening and help tell of sealing" {
-  (dealt, opening) = start(270)
-  var game = dealt
-  for shown in [opening, game.answer("help") else ""] {
-    expect shown.contains(
-      "take back your last move\n{"seal salt".pad_end(45)}shake hands on a supplied bridge\n"
-    )
-    expect shown.contains("waiting.\nSealing a bridge makes its promises final, yours included.")
-  }
-
+test "the prompt lists the commands, and says when the turn is the last" {
+  var game = start(270).0
   expect game.prompt() == "Your turn: give, withdraw, seal, why, board or done?"
   for _ in 1..rounds { game.type_line("done") }
   expect game.prompt() == "Your LAST turn: give, withdraw, seal, why, board or done?"
@@ -869,7 +870,7 @@ fn Game.expect_moved_on(self, village: Village) {
 
 // The player bids, seals what it can, and then tries to wreck it. Returns the finished game.
 fn played_with_seals(seed: u64) -> Game {
-  var game = start(seed).0, rng = random.new(seed), sealed = List<Promise>(), reply = ""
+  var game = start(seed).0, rng = random.new(seed), sealed = List<Promise>(), shown = ""
   var floors = [0; 5]
   while not game.is_over {
     for bridge in Bridge.all { game.type_line("withdraw {bridge.name}") }
@@ -894,7 +895,7 @@ fn played_with_seals(seed: u64) -> Game {
       game.expect_kept(sealed)
     }
 
-    reply = game.answer("done") else ""
+    shown = game.type_done().ending else ""
     game.expect_kept(sealed)
     for at, village in game.council.speakers {
       if at > place or (at < place and not game.is_over) { game.expect_moved_on(village) }
@@ -903,7 +904,7 @@ fn played_with_seals(seed: u64) -> Game {
 
   // A neighbor ends with no less than the bridges that were sealed by its last turn would leave it.
   for village in player.neighbors() { expect game.scores()[Int(village)] >= floors[Int(village)] }
-  expect_true_ending(reply.cut_text(ending_title).1 else "", dealt_for(seed), game)
+  game.expect_true_ending(seed, shown)
   game
 }
 
@@ -921,8 +922,7 @@ test "a sealed deal lasts to the end, and the neighbors go on to build other bri
 }
 
 test "with all four bridges sealed, the neighbors have nothing left to say" {
-  var game = start(270).0
-  game.council.costs = [17; 4]
+  var game = cheap_game(270)
   for village in Village.all {
     game.council.board.revise(village, bargains.as_promises(village, [4; 4]))
   }
@@ -956,14 +956,6 @@ test "the eager village may ask its two neighbors for exactly all that they have
   // Belu has 10 ropes sealed for Maize, and Eshi has 7.
   var game = game_after(405, ["done", "done", "done", "give 2 to maize", "seal maize", "done"])
   game.expect_talks("> board\n  waiting  Chaska  5 if Belu and Eshi give 15\n")
-}
-
-test "the opening and help tell of undo" {
-  (dealt, opening) = start(270)
-  var game = dealt
-  for shown in [opening, game.answer("help") else ""] {
-    expect shown.contains("take a promise back\n{"undo".pad_end(45)}take back your last move\n")
-  }
 }
 
 test "undo takes back a new promise, and there's no redo" {
@@ -1192,8 +1184,7 @@ test "undo says which sealed move stops it, until the turn ends" {
 }
 
 test "a promise that's withdrawn from a sealed bridge comes back, though it couldn't be given" {
-  var game = start(270).0
-  game.council.costs = [17; 4]
+  var game = cheap_game(270)
   for village in player.neighbors() {
     game.council.board.revise(village, bargains.as_promises(village, [5, 0, 0, 4]))
   }
