@@ -13,7 +13,7 @@ import ./sealing
 import ./settlement { Settlement, part_is_called }
 import ./valley { Bridge, Costs, Needs, Village, stock }
 
-part game/undo
+part game/undo, game/seals
 
 const player: Village = :anqa
 
@@ -70,18 +70,6 @@ pub type Game {
 
   // The moves to undo are the player's own, and there's always the rope to take each back in turn.
   claim can_unwind(@council.board.promises, @replaced)
-
-// At any point in a game, and so at its end, all that's sealed would be called in and built.
-pub proof fn sealed_deals_hold(game: Game) {
-  spec outcome = game.council.settlement()
-  claim every promise in game.council.board.sealed {
-    outcome.promises.has(promise)
-      and outcome.is_called(promise.giver, promise.bridge)
-      and outcome.is_built(promise.bridge)
-  }
-
-  part_is_called(outcome, game.council.board.sealed)
-}
 
 pub spec fn Game.is_players_turn(self) -> Bool { @council.speakers.get(@seat) == player }
 
@@ -274,24 +262,6 @@ pub fn Game.answer(edit self, line: Str) -> Text? {
     :help => "{rules}\n\n{usage}"
     :quit => @leave()
   }
-}
-
-fn Game.seal_reply(self, bridges: [Bridge]) -> Text {
-  claim every bridge in bridges { tells_of_spare_rope(result, @council.board, bridge) }
-
-  var lines = bridges.map(bridge => screens.handshake(@council, bridge, player))
-  lines.append(screens.spare_rope(@council, player, bridges))
-  lines.push(screens.standing(@council.settlement(), player, @needs[Int(player)]))
-  lines.join("\n")
-}
-
-spec fn tells_of_spare_rope(reply: Str, board: Board, bridge: Bridge) -> Bool {
-  name = bridge.title
-  promise = board.promise(player, bridge) else return true
-  if not board.is_sealed(bridge) or board.sealed.has(promise) { return true }
-  reply.contains(
-    "Your promise of {promise.ropes} to {name} isn't sealed. {name} will be built without it."
-  )
 }
 
 spec fn is_postable(board: Board, promise: Promise) -> Bool {
