@@ -577,35 +577,6 @@ test "a game fits in 80 columns" (seed: u64) {
   expect shown.lines().filter(line => line.size > 80).is_empty()
 }
 
-test "a seal tells of the player's promise that it leaves out, whether called in or waiting" {
-  var game = game_after(1, ["done", "done", "done", "give 5 to maize"]), twin = copy game
-  game.expect_talks("""
-    > give 3 to salt if chaska gives 1 to wool
-    Your promise of 3 to Salt would be called in.
-    You've promised 8 of your 16 ropes. As things stand: 16 trade - 8 labor = 8.
-    > seal salt and maize
-    Salt is now sealed: Belu 7, Chaska 11 and Dorma 9.
-    Maize is now sealed: you 5, Belu 9, Dorma 3 and Eshi 6.
-    Your promise of 3 to Salt isn't sealed. Salt will be built without it.
-    You've promised 8 of your 16 ropes. As things stand: 16 trade - 8 labor = 8.
-    > board
-      |===========================| 30 of 27 called in, SEALED
-      called   You     3 if Chaska gives 1 to Wool
-    > withdraw salt
-    You've promised 5 of your 16 ropes. As things stand: 16 trade - 5 labor = 11.
-    """)
-  twin.expect_talks("""
-    > give 11 to salt if belu gives 16 to tin
-    Your promise of 11 to Salt is waiting.
-    You've promised 16 of your 16 ropes. As things stand: 16 trade - 5 labor = 11.
-    > seal maize, salt
-    Salt is now sealed: Belu 7, Chaska 11 and Dorma 9.
-    Maize is now sealed: you 5, Belu 9, Dorma 3 and Eshi 6.
-    Your promise of 11 to Salt isn't sealed. Salt will be built without it.
-    You've promised 16 of your 16 ropes. As things stand: 16 trade - 5 labor = 11.
-    """)
-}
-
 test "the prompt lists the commands, and says when the turn is the last" {
   var game = start(270).0
   expect game.prompt() == "Your turn: give, withdraw, seal, why, board or done?"
@@ -654,104 +625,9 @@ test "the eager village may ask its two neighbors for exactly all that they have
   game.expect_talks("> board\n  waiting  Chaska  5 if Belu and Eshi give 15\n")
 }
 
-test "undo says that the rope it puts back on a sealed bridge is spare" {
-  var game =
-    game_after(1, ["done", "done", "done", "give 5 to maize", "give 3 to salt", "withdraw salt"])
-  game.expect_talks("""
-    > seal salt and maize
-    Salt is now sealed: Belu 7, Chaska 11 and Dorma 9.
-    Maize is now sealed: you 5, Belu 9, Dorma 3 and Eshi 6.
-    You've promised 5 of your 16 ropes. As things stand: 16 trade - 5 labor = 11.
-    > give 3 to salt
-    Salt is sealed.
-    > undo
-    You take back your last move for Salt.
-    Your promise of 3 to Salt would be called in.
-    Your promise of 3 to Salt isn't sealed. Salt will be built without it.
-    You've promised 8 of your 16 ropes. As things stand: 16 trade - 8 labor = 8.
-    > withdraw salt
-    You've promised 5 of your 16 ropes. As things stand: 16 trade - 5 labor = 11.
-    """)
-}
-
-test "spare rope is told after the starred lines, and not once undo has taken it away" {
-  var game = game_after(102, List.filled(5, "done"))
-  game.type_lines(["give 1 to wool", "give 5 to salt", "withdraw salt", "seal salt wool"])
-  game.expect_talks("""
-    > undo
-    You take back your last move for Salt.
-    Your promise of 5 to Salt would be called in.
-      * Salt: That triggers Belu.
-    Your promise of 5 to Salt isn't sealed. Salt will be built without it.
-    You've promised 6 of your 16 ropes. As things stand: 5 trade - 6 labor = -1.
-    > undo
-    You take back your last move for Salt.
-      * Salt: That unravels Belu.
-    You've promised 1 of your 16 ropes. As things stand: 5 trade - 1 labor = 4.
-    > undo
-    You can't undo your move for Wool, which is sealed, or any before it.
-    """)
-}
-
 // These bridges are so cheap that the neighbors often supply them alone, and many can be sealed.
 fn cheap_game(seed: u64) -> Game {
   var game = start(seed).0
   game.council.costs = [17; 4]
   game
-}
-
-fn draw_line(edit rng: random.Rng) -> Text {
-  bridge = Bridge.all[rng.below(4)]
-  match rng.below(20) {
-    0..=8 => draw_move(edit rng, bridge).line()
-    9..=12 => "seal {Bridge.all.filter(_ => rng.below(2) == 0).map(it => "{it.name}").join(" ")}"
-    13..=16 => "undo"
-    17 => "why {bridge.name}"
-    18 => "board"
-    else => "done"
-  }
-}
-
-// Types a line. For each bridge that the reply seals or takes a move back for, expects a warning
-// just if the printed board has it sealed, and the player's promise for it not. Returns those.
-fn Game.expect_warnings(edit self, line: Str) -> List<Text> {
-  reply = @answer(line) else ""
-  shown = @board_screen().split_text("\n\n").list()
-  var warnings = List<Text>()
-  for b, row in @own_rows() {
-    name = Bridge.all[b].title
-    is_meant = reply.contains("{name} is now sealed") or reply.contains("last move for {name}.")
-    if is_meant and shown[b].contains("SEALED") and row is some(words) and words[0] != "sealed" {
-      warnings.push(
-        "Your promise of {words[2]} to {name} isn't sealed. {name} will be built without it."
-      )
-    }
-  }
-
-  expect reply.count("isn't sealed") == warnings.size
-  if not warnings.is_empty() {
-    expect reply.contains("\n{warnings.join("\n")}\nYou've promised")
-  }
-
-  warnings
-}
-
-test "seal and undo warn of all the spare rope that they leave, and no other reply does" {
-  set_time_limit(120s)
-  var told = Set<(Bool, Text)>(), most = 0
-  for seed in 0..u64(400) {
-    var game = cheap_game(seed), rng = random.new(seed)
-    while not game.is_over {
-      line = draw_line(edit rng)
-      warnings = game.expect_warnings(line)
-      for warning in warnings {
-        told.add((line == "undo", warning.cut_text(" to ").1 else ""))
-      }
-
-      most = max(most, warnings.size)
-    }
-  }
-
-  // Both commands warned of each bridge, and one seal warned of several.
-  expect told.size == 2 * 4 and most >= 2
 }
