@@ -13,7 +13,7 @@ import ./sealing
 import ./settlement { Settlement, part_is_called }
 import ./valley { Bridge, Costs, Needs, Village, stock }
 
-part game/undo, game/seals
+part game/undo, game/seals, game/secrecy
 
 const player: Village = :anqa
 
@@ -388,33 +388,4 @@ fn Game.play_rival(edit self, village: Village) -> List<Text> {
 fn wishes(rival: Rival, council: Council) -> List<Promise> {
   var speaker = copy rival
   speaker.speak(council)
-}
-
-// Whatever the neighbors need, any line but `done` gets the same reply, and leaves the same board
-// and the same moves to undo.
-pub fn replies_keep_secrets(take game: Game, take other: Game, line: Str) -> ProofOnly<Bool> {
-  proved require game.is_players_turn()
-  claim result
-
-  asked = understood(line, game.council.costs)
-  if game.is_over or asked is some(:done) { return proof_only(true) }
-  var twin = Game { ..game, needs: other.needs, rivals: other.rivals }
-  twin.needs[Int(player)] = game.needs[Int(player)]
-  reply = game.answer(line)
-  twins_reply = twin.answer(line)
-
-  // The search is only short enough when it takes one kind of line at a time.
-  spec is_alike = reply == twins_reply and identical(game.council, twin.council)
-  prove if asked is none { is_alike }
-  prove if asked is some(:give(_)) { is_alike }
-  prove if asked is some(:withdraw(_)) { is_alike }
-  prove if asked is some(:undo) { is_alike }
-  prove if asked is some(:seal(_)) { is_alike }
-  prove if asked is some(:why(_) | :board | :help | :quit) { is_alike }
-  prove game.replaced == twin.replaced
-  proof_only(
-    reply == twins_reply
-      and identical(game.council, twin.council)
-      and game.replaced == twin.replaced
-  )
 }
