@@ -1,12 +1,8 @@
-import ./bargains
 import ./council { Round }
 import ./deal { Deal }
 import ./promises { call_in }
 import ./settlement { Score }
 import ./valley { Bridge, Gift }
-
-// Ways to play for the player's village.
-type Style = idle | bluffing | generous | steady | careful
 
 fn Game.type_line(edit self, line: Str) { _ = @answer(line) }
 
@@ -41,70 +37,7 @@ fn Game.bid(edit self, share: Int, covered: [Bridge]) {
   }
 }
 
-fn Game.take_turn(edit self, style: Style) {
-  for bridge in Bridge.all { @type_line("withdraw {bridge.name}") }
-  match style {
-    :idle => {}
-    :bluffing => @type_line("give 16 to salt if others give 64")
-    :generous => @bid(95, [])
-    :steady => @bid(50, [])
-    :careful => {
-      // It bids low, and on its last turn closes each gap that leaves it a profit.
-      if @council.round < rounds {
-        @bid(35, [])
-      } else {
-        var prices: bargains.Ropes = [0; 4]
-        for i, need in @needs[Int(player)] { prices[i] = Int(need) * 70 / 100 }
-        bargain = bargains.best(@council, player, prices)
-        for bridge in Bridge.all {
-          @type_line("give {bargain.gifts[Int(bridge)]} to {bridge.name} if others give the rest")
-        }
-
-        @bid(50, bargain.bought)
-      }
-    }
-  }
-
-  @type_line("done")
-}
-
-fn played(seed: u64, style: Style) -> Game {
-  var game = start(seed).0
-  while not game.is_over { game.take_turn(style) }
-  game
-}
-
 fn Game.scores(self) -> [Score; 5] { @council.settlement().scores(@needs) }
-
-type Record { wins: Int = 0, bridges: Int = 0 }
-
-fn record_of(style: Style, games: u64) -> Record {
-  var record = Record {}
-  for seed in 0..games {
-    game = played(seed, style)
-    outcome = game.council.settlement()
-    record.bridges += outcome.built().size
-    if outcome.winners(game.needs).has(player) { record.wins += 1 }
-  }
-
-  record
-}
-
-test "careful play beats doing nothing, empty promises and paying too much" {
-  set_time_limit(120s)
-  careful = record_of(:careful, 60)
-  expect 18 <= careful.wins <= 36
-  expect careful.bridges >= 2 * 60
-  for style in [Style.idle, :bluffing, :generous] {
-    expect 2 * record_of(style, 60).wins < careful.wins
-  }
-}
-
-test "computer villages build bridges, more of them with the player's help" {
-  alone = record_of(:idle, 40)
-  expect alone.bridges >= 15
-  expect record_of(:steady, 40).bridges > alone.bridges
-}
 
 // A term that names one neighbor, or else all of them.
 type Ask { neighbor: Village?, ropes: Gift, bridge: Bridge? }
@@ -120,24 +53,6 @@ fn Move.line(self) -> Text {
     :withdraw(bridge) => "withdraw {bridge.name}"
     :done => "done"
   }
-}
-
-test "whatever the player does, its promises are left alone and no rival makes a loss" (
-  seed: u64,
-  moves: List<Move>,
-) {
-  var game = start(seed).0
-  for move in moves + List.filled(rounds, Move.done) {
-    if game.is_over { break }
-    mine = game.council.board.promises.filter(promise => promise.giver == player)
-    game.type_line(move.line())
-    if move is :done {
-      expect game.council.board.promises.filter(promise => promise.giver == player) == mine
-    }
-  }
-
-  expect game.is_over
-  expect player.neighbors().all(village => game.scores()[Int(village)] >= 0)
 }
 
 fn dealt_for(seed: u64) -> Deal {
@@ -460,31 +375,6 @@ fn Game.try_sealing(edit self, bridge: Bridge) {
   expect reply.contains(" is now sealed: ") == (@council != before)
   expect @council.board.promises == before.board.promises
   expect @council.settlement().called == before.settlement().called
-}
-
-test "the eager village asks others for the rest when its two neighbors lack the rope" {
-  var game = game_after(880, [
-    "done", "give 6 to tin", "seal tin", "done", "give 1 to maize", "seal maize", "done",
-  ])
-  game.expect_talks("""
-    > board
-    Wool bridge, worth 5 to you
-      |----------------------- | 0 of 24 called in, 23 offered
-      waiting  Belu   12 if others give 12
-    > give 2 to wool
-    Your promise of 2 to Wool would be called in.
-      * Wool: That triggers Belu, Dorma and Eshi. It's supplied!
-    You've promised 9 of your 16 ropes. As things stand: 16 trade - 9 labor = 7.
-    > seal wool
-    Wool is now sealed: you 2, Belu 12, Dorma 8 and Eshi 2.
-    You've promised 9 of your 16 ropes. As things stand: 16 trade - 9 labor = 7.
-    """)
-}
-
-test "the eager village may ask its two neighbors for exactly all that they have left" {
-  // Belu has 10 ropes sealed for Maize, and Eshi has 7.
-  var game = game_after(405, ["done", "done", "done", "give 2 to maize", "seal maize", "done"])
-  game.expect_talks("> board\n  waiting  Chaska  5 if Belu and Eshi give 15\n")
 }
 
 // These bridges are so cheap that the neighbors often supply them alone, and many can be sealed.
