@@ -1,6 +1,6 @@
 import ../bargains
 
-test "whatever the player does, its promises are left alone and no rival makes a loss" (
+test "in a game with no seals, the player's promises are left alone and no neighbor makes a loss" (
   seed: u64,
   moves: List<Move>,
 ) {
@@ -16,6 +16,23 @@ test "whatever the player does, its promises are left alone and no rival makes a
 
   expect game.is_over
   expect player.neighbors().all(village => game.scores()[Int(village)] >= 0)
+}
+
+test "a neighbor can be baited into a loss by a promise that the player seals" {
+  var game = game_after(44, ["done", "done", "give 8 to wool if belu gives 4 to tin"])
+  game.type_lines(["give 2 to tin", "done"])
+  game.expect_talks("""
+    > seal tin
+    Tin is now sealed: you 2, Belu 4, Chaska 1 and Eshi 12.
+    You've promised 10 of your 16 ropes. As things stand: 8 trade - 10 labor = -2.
+    > withdraw wool
+      * Wool: That unravels Belu, Chaska and Dorma. It falls short!
+    You've promised 2 of your 16 ropes. As things stand: 5 trade - 2 labor = 3.
+    """)
+  game.type_lines(["done", "done"])
+  shown = game.type_done().ending else ""
+  game.expect_true_ending(44, shown)
+  expect shown.contains("\nBelu     9    14     5      2 (4)       2      4     -2\n")
 }
 
 test "the eager village asks others for the rest when its two neighbors lack the rope" {
