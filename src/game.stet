@@ -13,7 +13,7 @@ import ./sealing
 import ./settlement { Settlement, part_is_called }
 import ./valley { Bridge, Costs, Needs, Village, stock }
 
-part game/undo, game/seals, game/neighbors, game/secrecy
+part game/undo, game/seals, game/turns, game/neighbors, game/endings, game/secrecy
 
 const player: Village = :anqa
 
@@ -285,11 +285,6 @@ fn understood(line: Str, costs: Costs) -> commands.Command? {
   commands.parse(line, player, costs) catch _ { none }
 }
 
-pub fn Game.leave(edit self) -> Text {
-  @is_over = true
-  "You leave the council, and nothing is settled."
-}
-
 fn Game.board_screen(self) -> Text { screens.board(@council, player, @needs[Int(player)]) }
 
 fn Game.aftermath(self, before: Settlement, moved: Bridge) -> Text {
@@ -305,50 +300,4 @@ fn Game.aftermath(self, before: Settlement, moved: Bridge) -> Text {
   lines.append(screens.spare_rope(@council, player, [moved]))
   lines.push(screens.standing(after, player, @needs[Int(player)]))
   lines.join("\n")
-}
-
-// Plays on until it's the player's turn or the game ends, and tells what happened.
-fn Game.play_rivals(edit self) -> Text {
-  require not @is_over
-  proved require @replaced.is_empty()
-  claim @replaced.is_empty()
-  claim @is_over or @is_players_turn()
-  claim @needs == old @needs and @council.costs == (old @council).costs
-  claim @council.board.made_by(player) == (old @council).board.made_by(player)
-  claim @council.board.sealed == (old @council).board.sealed
-
-  // The needs are revealed only once the last village has had its last turn. The ending is made
-  // from those needs and the last board.
-  claim if not @is_over { ending.screen never called }
-  claim if @is_over { @council.round == rounds and @seat >= @council.speakers.size }
-  claim if @is_over {
-    result.ends_with(ending.screen(@council.settlement(), player, @needs, @rivals))
-  }
-
-  var paragraphs = List<Text>()
-  loop {
-    var moves = List<Text>()
-    while @council.speakers.get(@seat) is some(speaker) and speaker != player {
-      moves.append(@play_rival(speaker))
-      @seat += 1
-    }
-
-    if not moves.is_empty() { paragraphs.push(moves.join("\n")) }
-    if @seat < @council.speakers.size {
-      paragraphs.push(@board_screen())
-      break
-    }
-
-    if @council.round == rounds {
-      @is_over = true
-      paragraphs.push(ending.screen(@council.settlement(), player, @needs, @rivals))
-      break
-    }
-
-    @council.round += 1
-    @seat = 0
-    paragraphs.push(screens.round_title(@council, player))
-  }
-
-  paragraphs.join("\n\n")
 }

@@ -1,4 +1,3 @@
-import ./council { Round }
 import ./deal { Deal }
 import ./promises { call_in }
 import ./settlement { Score }
@@ -136,48 +135,6 @@ fn Game.expect_true_ending(self, seed: u64, shown: Str) {
   named = Village.all.filter(village => verdict.contains(village.title))
   if best.size == 5 { expect verdict == "All five villages tie." } else { expect named == best }
   expect verdict.starts_with("You win") == (best == [player])
-}
-
-test "a game's ending agrees with the deal and the last board" (seed: u64, turns: Turns) {
-  set_time_limit(120s)
-  var game = start(seed).0, shown = ""
-  for moves in turns {
-    game.bid(50, [])  // With this much help, most games build something.
-    game.make_moves(moves)
-    shown = game.type_done().ending else ""
-  }
-
-  game.expect_true_ending(seed, shown)
-}
-
-// Plays a game in which the player does nothing before its last turn, and checks the ending.
-fn ending_after(seed: u64, last_turn: Turn) -> Text {
-  var game = start(seed).0
-  for _ in 1..rounds { game.type_line("done") }
-  game.make_moves(last_turn)
-  shown = game.type_done().ending else ""
-  game.expect_true_ending(seed, shown)
-  shown
-}
-
-test "with no bridge nobody wins, whether the scores tie or a bridge hangs unfinished" {
-  expect ending_after(0, []).ends_with("\n\nNo bridge is built, and nobody wins.")
-  unfinished = ending_after(2, [:give(1, :salt, none)])
-  expect unfinished.contains("hangs unfinished, with 1 of 22 ropes.")
-  expect unfinished.ends_with("\n\nNo bridge is built, and nobody wins.")
-}
-
-test "the ending describes the tempers, in the order of the villages, though nobody gave anything" {
-  expect ending_after(0, []).contains("""
-    Belu is eager: it likes to offer early, and to count on two neighbors.
-    Chaska is miserly: it likes to test how little it can give.
-    Dorma is shrewd: it likes to trade its help for the bridge that it wants most.
-    Eshi is proud: it hates to carry a village that gives too little.
-    """)
-}
-
-test "with one bridge, a player who gave nothing can win" {
-  expect ending_after(1, []).ends_with("\n\nYou win, for Anqa!")
 }
 
 test "the opening and help tell of sealing and undo, and that nobody wins without a bridge" {
@@ -329,19 +286,6 @@ test "a reply tells of each of the player's other promises that changed, and of 
   expect told.size == 4 * 2 and most == 3
 }
 
-test "each village has one place in the turns and one temper, and both are drawn" {
-  var places = Set<(Village, Int)>(), tempers = Set<(Village, Temper)>()
-  for seed in 0..u64(60) {
-    game = start(seed).0
-    expect game.council.speakers.sorted_by(village => Int(village)) == Village.all
-    expect game.rivals.map(rival => rival.temper).sorted_by(temper => Int(temper)) == Temper.all
-    for place, village in game.council.speakers { places.add((village, place)) }
-    for rival in game.rivals { tempers.add((rival.village, rival.temper)) }
-  }
-
-  expect places.size == 5 * 5 and tempers.size == 4 * 4
-}
-
 test "a game fits in 80 columns" (seed: u64) {
   (dealt, opening) = start(seed)
   var game = dealt, shown = opening
@@ -352,13 +296,6 @@ test "a game fits in 80 columns" (seed: u64) {
   }
 
   expect shown.lines().filter(line => line.size > 80).is_empty()
-}
-
-test "the prompt lists the commands, and says when the turn is the last" {
-  var game = start(270).0
-  expect game.prompt() == "Your turn: give, withdraw, seal, why, board or done?"
-  for _ in 1..rounds { game.type_line("done") }
-  expect game.prompt() == "Your LAST turn: give, withdraw, seal, why, board or done?"
 }
 
 // Tries to seal a bridge, and takes the hint if there is one. Either way, the promises stay as they
