@@ -13,7 +13,7 @@ import ./sealing
 import ./settlement { Settlement, part_is_called }
 import ./valley { Bridge, Costs, Needs, Village, stock }
 
-part game/undo, game/seals, game/turns, game/neighbors, game/endings, game/secrecy
+part game/moves, game/undo, game/seals, game/turns, game/neighbors, game/endings, game/secrecy
 
 const player: Village = :anqa
 
@@ -264,40 +264,9 @@ pub fn Game.answer(edit self, line: Str) -> Text? {
   }
 }
 
-spec fn is_postable(board: Board, promise: Promise) -> Bool {
-  not board.is_sealed(promise.bridge) and promise.ropes <= board.free_for(player, promise.bridge)
-}
-
-// The bridge for which a command makes a move, if it's a `give` or `withdraw` that's accepted.
-spec fn moved_bridge(council: Council, asked: commands.Command?) -> Bridge? {
-  board = council.board
-  match asked {
-    some(:give(promise)) if is_postable(board, promise) => promise.bridge
-    some(:withdraw(bridge))
-      if board.promise(player, bridge) is not none
-        and board.sealed_promise(player, bridge) is none => bridge
-    else => none
-  }
-}
-
 // The command that a line gives, if any. Only claims use this.
 fn understood(line: Str, costs: Costs) -> commands.Command? {
   commands.parse(line, player, costs) catch _ { none }
 }
 
 fn Game.board_screen(self) -> Text { screens.board(@council, player, @needs[Int(player)]) }
-
-fn Game.aftermath(self, before: Settlement, moved: Bridge) -> Text {
-  claim every line in screens.own_ripples(before, @council.settlement(), player, moved) {
-    result.contains(line)
-  }
-
-  claim tells_of_spare_rope(result, @council.board, moved)
-
-  after = @council.settlement()
-  var lines = screens.ripples(before, after, player)
-  lines.append(screens.own_ripples(before, after, player, moved))
-  lines.append(screens.spare_rope(@council, player, [moved]))
-  lines.push(screens.standing(after, player, @needs[Int(player)]))
-  lines.join("\n")
-}
