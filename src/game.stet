@@ -13,7 +13,8 @@ import ./sealing
 import ./settlement { Settlement, part_is_called }
 import ./valley { Bridge, Costs, Needs, Village, stock }
 
-part game/moves, game/undo, game/seals, game/turns, game/neighbors, game/endings, game/secrecy
+part game/moves, game/undo, game/seals, game/questions
+part game/turns, game/neighbors, game/endings, game/secrecy
 
 const player: Village = :anqa
 
@@ -268,5 +269,3 @@ pub fn Game.answer(edit self, line: Str) -> Text? {
 fn understood(line: Str, costs: Costs) -> commands.Command? {
   commands.parse(line, player, costs) catch _ { none }
 }
-
-fn Game.board_screen(self) -> Text { screens.board(@council, player, @needs[Int(player)]) }

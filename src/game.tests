@@ -1,13 +1,11 @@
+// The helpers that the tests of several subjects share. The tests are in game/, each subject's
+// beside its code.
 import ./deal { Deal }
 import ./promises { call_in }
 import ./settlement { Score }
 import ./valley { Bridge, Gift }
 
-fn Game.type_line(edit self, line: Str) { _ = @answer(line) }
-
-fn Game.type_lines(edit self, lines: [Str]) {
-  for line in lines { @type_line(line) }
-}
+// Setting up a game
 
 // A game in which the player has typed these lines.
 fn game_after(seed: u64, lines: [Str]) -> Game {
@@ -16,14 +14,33 @@ fn game_after(seed: u64, lines: [Str]) -> Game {
   game
 }
 
-// Types each line that follows "> ", and expects the reply below it. Of the board, only the given
-// part is expected.
-fn Game.expect_talks(edit self, talks: Str) {
-  for exchange in talks.trim_prefix("> ").split_text("\n> ") {
-    (line, some(expected)) = exchange.cut('\n') else panic("each line has a reply")
-    reply = @answer(line) else ""
-    if line == "board" { expect reply.contains(expected) } else { expect reply == expected }
-  }
+// These bridges are so cheap that the neighbors often supply them alone, and many can be sealed.
+fn cheap_game(seed: u64) -> Game {
+  var game = start(seed).0
+  game.council.costs = [17; 4]
+  game
+}
+
+fn dealt_for(seed: u64) -> Deal {
+  var rng = random.new(seed)
+  deal(edit rng)
+}
+
+// Playing
+
+fn Game.type_line(edit self, line: Str) { _ = @answer(line) }
+
+fn Game.type_lines(edit self, lines: [Str]) {
+  for line in lines { @type_line(line) }
+}
+
+// The reply to `done`, cut at the ending's title if it has one.
+type DoneReply { talks: Text, ending: Text? }
+
+fn Game.type_done(edit self) -> DoneReply {
+  reply = @answer("done") else panic("done has a reply")
+  (talks, ending) = reply.cut_text("=== The promises are called in ===")
+  DoneReply { talks, ending }
 }
 
 // Promises a share of each bridge's worth, in percent, for as long as the rope lasts.
@@ -36,7 +53,23 @@ fn Game.bid(edit self, share: Int, covered: [Bridge]) {
   }
 }
 
-fn Game.scores(self) -> [Score; 5] { @council.settlement().scores(@needs) }
+// Tries to seal a bridge, and takes the hint if there is one. Either way, the promises stay as they
+// were, and so do those that are called in.
+fn Game.try_sealing(edit self, bridge: Bridge) {
+  before = copy @council
+  var reply = @answer("seal {bridge.name}") else ""
+  if reply.cut_text("Try: ").1 is some(hint) {
+    expect @council == before
+    reply = @answer(hint) else ""
+    expect reply.contains("{bridge.title} is now sealed: ")
+  }
+
+  expect reply.contains(" is now sealed: ") == (@council != before)
+  expect @council.board.promises == before.board.promises
+  expect @council.settlement().called == before.settlement().called
+}
+
+// Drawn moves
 
 // A term that names one neighbor, or else all of them.
 type Ask { neighbor: Village?, ropes: Gift, bridge: Bridge? }
@@ -54,15 +87,6 @@ fn Move.line(self) -> Text {
   }
 }
 
-fn dealt_for(seed: u64) -> Deal {
-  var rng = random.new(seed)
-  deal(edit rng)
-}
-
-fn filled_lines(text: Str) -> List<Text> {
-  text.lines().filter(line => not line.is_blank()).map(line => "{line}")
-}
-
 // What the player does in each round, before typing done.
 type Turn = List<Move> where it.size <= 3
 type Turns = [Turn; 6]
@@ -71,14 +95,43 @@ fn Game.make_moves(edit self, moves: Turn) {
   for move in moves.filter(it => it is not :done) { @type_line(move.line()) }
 }
 
-// The reply to `done`, cut at the ending's title if it has one.
-type DoneReply { talks: Text, ending: Text? }
-
-fn Game.type_done(edit self) -> DoneReply {
-  reply = @answer("done") else panic("done has a reply")
-  (talks, ending) = reply.cut_text("=== The promises are called in ===")
-  DoneReply { talks, ending }
+// Small promises that lean on the neighbors often set one another off.
+fn draw_move(edit rng: random.Rng, bridge: Bridge) -> Move {
+  neighbor = player.neighbors().get(rng.below(8))
+  ask = Ask { neighbor, ropes: 1 + rng.below(6), bridge: Bridge.all.get(rng.below(6)) }
+  match rng.below(4) {
+    0 => :withdraw(bridge)
+    1 => :give(1 + rng.below(12), bridge, none)
+    else => :give(1 + rng.below(3), bridge, ask)
+  }
 }
+
+// Reading and checking what the game shows
+
+// Types each line that follows "> ", and expects the reply below it. Of the board, only the given
+// part is expected.
+fn Game.expect_talks(edit self, talks: Str) {
+  for exchange in talks.trim_prefix("> ").split_text("\n> ") {
+    (line, some(expected)) = exchange.cut('\n') else panic("each line has a reply")
+    reply = @answer(line) else ""
+    if line == "board" { expect reply.contains(expected) } else { expect reply == expected }
+  }
+}
+
+fn filled_lines(text: Str) -> List<Text> {
+  text.lines().filter(line => not line.is_blank()).map(line => "{line}")
+}
+
+// The player's row under each bridge on the printed board, as in ["waiting", "You", "5", …].
+fn Game.own_rows(self) -> List<List<Text>?> {
+  shown = @board_screen().split_text("\n\n").list()
+  List.filled_by(4, b => {
+    rows = shown[b].lines().map(line => line.words().map(word => "{word}"))
+    rows.first_where(words => words.get(1) == "You")
+  })
+}
+
+fn Game.scores(self) -> [Score; 5] { @council.settlement().scores(@needs) }
 
 // What's true of a village with this temper, whatever happened in the game.
 table portrait(temper: Temper) -> Str {
@@ -135,80 +188,4 @@ fn Game.expect_true_ending(self, seed: u64, shown: Str) {
   named = Village.all.filter(village => verdict.contains(village.title))
   if best.size == 5 { expect verdict == "All five villages tie." } else { expect named == best }
   expect verdict.starts_with("You win") == (best == [player])
-}
-
-test "the opening and help tell of sealing and undo, and that nobody wins without a bridge" {
-  (dealt, opening) = start(270)
-  var game = dealt
-  passage = each(
-    "\nThe best score wins, but if no bridge is built, nobody does.\n",
-    "take a promise back\n{"undo".pad_end(45)}take back your last move\n",
-    "take back your last move\n{"seal salt".pad_end(45)}shake hands on a supplied bridge\n",
-    "waiting.\nSealing a bridge makes its promises final, yours included.",
-  )
-  expect opening.contains(passage) and (game.answer("help") else "").contains(passage)
-}
-
-test "why answers for the bridge that's named" {
-  bridge = each(Bridge.all)
-  var game = start(1).0
-  game.type_line("give 7 to {bridge.name} if others give 64")
-  reply = game.answer("why {bridge.name}") else ""
-  expect reply.contains("Anqa's 7 falls")
-  expect reply.ends_with("of the {game.council.costs[Int(bridge)]} ropes for {bridge.title}.")
-}
-
-// The player's row under each bridge on the printed board, as in ["waiting", "You", "5", …].
-fn Game.own_rows(self) -> List<List<Text>?> {
-  shown = @board_screen().split_text("\n\n").list()
-  List.filled_by(4, b => {
-    rows = shown[b].lines().map(line => line.words().map(word => "{word}"))
-    rows.first_where(words => words.get(1) == "You")
-  })
-}
-
-// Small promises that lean on the neighbors often set one another off.
-fn draw_move(edit rng: random.Rng, bridge: Bridge) -> Move {
-  neighbor = player.neighbors().get(rng.below(8))
-  ask = Ask { neighbor, ropes: 1 + rng.below(6), bridge: Bridge.all.get(rng.below(6)) }
-  match rng.below(4) {
-    0 => :withdraw(bridge)
-    1 => :give(1 + rng.below(12), bridge, none)
-    else => :give(1 + rng.below(3), bridge, ask)
-  }
-}
-
-test "a game fits in 80 columns" (seed: u64) {
-  (dealt, opening) = start(seed)
-  var game = dealt, shown = opening
-  while not game.is_over {
-    for line in ["give 5 to salt if others give the rest", "why tin", "done"] {
-      shown += "\n{game.answer(line) else ""}"
-    }
-  }
-
-  expect shown.lines().filter(line => line.size > 80).is_empty()
-}
-
-// Tries to seal a bridge, and takes the hint if there is one. Either way, the promises stay as they
-// were, and so do those that are called in.
-fn Game.try_sealing(edit self, bridge: Bridge) {
-  before = copy @council
-  var reply = @answer("seal {bridge.name}") else ""
-  if reply.cut_text("Try: ").1 is some(hint) {
-    expect @council == before
-    reply = @answer(hint) else ""
-    expect reply.contains("{bridge.title} is now sealed: ")
-  }
-
-  expect reply.contains(" is now sealed: ") == (@council != before)
-  expect @council.board.promises == before.board.promises
-  expect @council.settlement().called == before.settlement().called
-}
-
-// These bridges are so cheap that the neighbors often supply them alone, and many can be sealed.
-fn cheap_game(seed: u64) -> Game {
-  var game = start(seed).0
-  game.council.costs = [17; 4]
-  game
 }

@@ -60,6 +60,8 @@ test "the eager village may ask its two neighbors for exactly all that they have
   game.expect_talks("> board\n  waiting  Chaska  5 if Belu and Eshi give 15\n")
 }
 
+// The rest of this file sets ways of playing against the neighbors.
+
 // Ways to play for the player's village.
 type Style = idle | bluffing | generous | steady | careful
 
