@@ -37,6 +37,24 @@ test "if the input ends early, nothing is settled or revealed" with scenarios {
   })
 }
 
+test "the largest seed can be played, and a last line needs no line break" with scenarios {
+  with_tool(() => {
+    run = run_command("--seed 18446744073709551615", input: "give 3 to tin\n\ndone\nwithdraw tin")
+    expect run.exit_code == 0
+    expect run.stdout.starts_with("PLEDGES FOR THE BRIDGE (seed 18446744073709551615)\n")
+    expect run.stdout.ends_with("""
+      You've promised 3 of your 16 ropes. As things stand: 0 trade - 3 labor = -3.
+      Your turn: give, withdraw, seal, why, board or done?
+
+      You've promised 0 of your 16 ropes. As things stand: 0 trade - 0 labor = 0.
+      Your turn: give, withdraw, seal, why, board or done?
+
+      You leave the council, and nothing is settled.
+
+      """)
+  })
+}
+
 test "the program prints the game's replies and prompts, and nothing else" with scenarios {
   with_tool(() => {
     lines = ["give 3 to tin", "", "dance", "board"] + List.filled(6, "done")
@@ -65,5 +83,8 @@ test "leaving in any round prints one line more, and nothing after it is read" w
 }
 
 test "a bad option is refused" with scenarios {
-  with_tool(() => { expect run_command("--seed rope").exit_code == 2 })
+  with_tool(() => {
+    run = run_command("--seed rope", input: "done\n")
+    expect run.exit_code == 2 and run.stdout == "" and run.stderr.contains("seed")
+  })
 }

@@ -39,3 +39,26 @@ test "the ending describes the tempers, in the order of the villages, though nob
 test "with one bridge, a player who gave nothing can win" {
   expect ending_after(1, []).ends_with("\n\nYou win, for Anqa!")
 }
+
+// Makes these promises at once, each if others give the rest.
+fn game_with_offers(seed: u64, offers: [Str]) -> Game {
+  var game = start(seed).0
+  for offer in offers { game.type_line("give {offer} if others give the rest") }
+  game
+}
+
+test "the villages that tie for the best score share the win" {
+  var game = game_with_offers(27, ["6 to maize", "3 to tin", "2 to salt"])
+  game.type_lines(["done", "done", "done", "seal salt", "seal tin", "done", "done"])
+  shown = game.type_done().ending else ""
+  game.expect_true_ending(27, shown)
+  expect shown.ends_with("\n\nAnqa, Belu and Dorma share the win.")
+}
+
+test "all five villages can tie" {
+  var game = game_with_offers(1975, ["5 to wool", "4 to maize", "3 to tin"])
+  game.type_lines(["done", "done", "done", "done", "done", "seal tin"])
+  shown = game.type_done().ending else ""
+  game.expect_true_ending(1975, shown)
+  expect shown.ends_with("\n\nAll five villages tie.")
+}

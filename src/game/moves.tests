@@ -63,6 +63,45 @@ test "the player's promises that changed are told in the order of the bridges" {
     """)
 }
 
+test "a promise is refused if it takes more than the one rope that's free" {
+  var game = game_after(270, ["done", "done", "give 15 to maize if belu gives 64"])
+  game.expect_talks("""
+    > give 2 to tin
+    You have only 1 rope free. Lower or withdraw another promise.
+    > give 1 rope t
+    Your promise of 1 to Tin would be called in.
+    You've promised 16 of your 16 ropes. As things stand: 0 trade - 1 labor = -1.
+    """)
+}
+
+test "a promise that's misread is told why, and isn't a move" {
+  var game = start(270).0
+  game.expect_talks("""
+    > dance
+    That isn't a command. Type help to see them.
+    > give 3 to salt if anqa gives 1
+    A condition can only name your neighbors.
+    > give 3 to salt if zed gives 1
+    Expected a neighbor's name, or "others", but found "zed".
+    > give 3 to salt belu
+    Expected "if" and a condition, but found "belu".
+    > give 3 to salt if belu 4
+    Expected "give" after the names, but found "4".
+    > give 3 to salt if belu gives 65
+    Expected a number of ropes from 1 to 64, but found "65".
+    > give 3 to salt if others give the most
+    Expected "rest" after "the", but found "most".
+    > give 3 to salt if belu gives 1 in tin
+    Expected "all" after "in", but found "tin".
+    > give 3 to salt if belu and eshi give 4 between
+    Expected "them" after "between", but the line ended.
+    > give 3 to salt if belu gives 1 or eshi gives 1
+    Expected the end of the line, but found "or".
+    > undo
+    Nothing to undo.
+    """)
+}
+
 // Makes a move, and expects its reply to tell just what the printed board shows to have changed
 // in the player's other promises. Returns those lines.
 fn Game.expect_news(edit self, move: Move, moved: Bridge) -> List<Text> {

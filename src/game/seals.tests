@@ -335,6 +335,32 @@ test "a seal tells of the player's promise that it leaves out, whether called in
     """)
 }
 
+test "one seal can warn of two promises" {
+  var game = game_after(102, List.filled(5, "done"))
+  game.expect_talks("""
+    > give 2 to maize
+    Your promise of 2 to Maize would be called in.
+      * Salt: That triggers Belu.
+      * Maize: That triggers Belu, Dorma and Eshi. It's supplied!
+    You've promised 2 of your 16 ropes. As things stand: 15 trade - 2 labor = 13.
+    > give 3 to wool if belu gives 16 to tin
+    Your promise of 3 to Wool is waiting.
+    You've promised 5 of your 16 ropes. As things stand: 15 trade - 2 labor = 13.
+    > give 1 to salt if belu gives 16 to tin
+    Your promise of 1 to Salt is waiting.
+    You've promised 6 of your 16 ropes. As things stand: 15 trade - 2 labor = 13.
+    > seal maize, wool and salt
+    Salt is now sealed: Belu 3, Chaska 7, Dorma 12 and Eshi 1.
+    Wool is now sealed: Chaska 9, Dorma 1 and Eshi 7.
+    Maize is now sealed: you 2, Belu 11, Dorma 3 and Eshi 5.
+    Your promise of 1 to Salt isn't sealed. Salt will be built without it.
+    Your promise of 3 to Wool isn't sealed. Wool will be built without it.
+    You've promised 6 of your 16 ropes. As things stand: 15 trade - 2 labor = 13.
+    > withdraw wool
+    You've promised 3 of your 16 ropes. As things stand: 15 trade - 2 labor = 13.
+    """)
+}
+
 test "undo says that the rope it puts back on a sealed bridge is spare" {
   var game =
     game_after(1, ["done", "done", "done", "give 5 to maize", "give 3 to salt", "withdraw salt"])
