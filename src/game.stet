@@ -54,8 +54,8 @@ pub type Game {
   council: Council,
   needs: [Needs; 5],
   rivals: List<Rival>,
-  seat: Size = 0,             // whose turn it is, among the council's speakers
-  replaced: List<Slot> = [],  // what each of the player's moves replaced this turn, latest last
+  seat: Size = 0,               // whose turn it is, among the council's speakers
+  undo_stack: List<Slot> = [],  // what each of the player's moves replaced this turn, latest last
   pub readonly is_over: Bool = false,
 }
   // The computer speaks for each of the player's neighbors, in the order of Village's cases.
@@ -70,14 +70,14 @@ pub type Game {
   }
 
   // The moves to undo are the player's own, and there's always the rope to take each back in turn.
-  claim can_unwind(@council.board.promises, @replaced)
+  claim can_unwind(@council.board.promises, @undo_stack)
 
 pub spec fn Game.is_players_turn(self) -> Bool { @council.speakers.get(@seat) == player }
 
 // Deals a game and plays up to the player's first turn. Returns it with its opening text.
 pub fn start(seed: u64) -> (Game, Text) {
   claim result.0.is_over or result.0.is_players_turn()
-  claim result.0.replaced.is_empty()
+  claim result.0.undo_stack.is_empty()
 
   var rng = random.new(seed)
   dealt = deal(edit rng)
@@ -173,28 +173,31 @@ pub fn Game.answer(edit self, line: Str) -> Text? {
   // Each accepted move, and nothing else, is kept for `undo`, until the turn ends.
   claim if moved_bridge(old @council, asked) is some(bridge) {
     spec slot = (old @council).board.slot(player, bridge)
-    @replaced == old @replaced + [slot] and restored(@council.board.promises, slot) == posted
+    @undo_stack == old @undo_stack + [slot] and restored(@council.board.promises, slot) == posted
   } else if asked is some(:done) {
-    @replaced.is_empty()
+    @undo_stack.is_empty()
   } else if asked is not some(:undo) {
-    @replaced == old @replaced
+    @undo_stack == old @undo_stack
   }
 
   // `undo` puts back what the latest move replaced and tells what changed, or else changes nothing.
   claim if asked is some(:undo) {
     if (old self).undoable() is some(slot) {
       @council.board.promises == restored(posted, slot)
-        and @replaced + [slot] == old @replaced
+        and @undo_stack + [slot] == old @undo_stack
         and result == @undo_reply(was, slot)
     } else {
       identical(self, old self)
     }
   }
 
-  // It never denies a move that's standing, and it names the one that a seal stops it at.
-  claim if asked is some(:undo) { (result == "Nothing to undo.") == (old @replaced).is_empty() }
+  // It never denies a move that hasn't been undone, and it names the one that a seal stops it at.
+  claim if asked is some(:undo) {
+    (result == "Nothing to undo.") == (old @undo_stack).is_empty()
+  }
+
   claim if asked is some(:undo)
-      and (old @replaced).last() is some(slot)
+      and (old @undo_stack).last() is some(slot)
       and (old self).undoable() is none {
     result == "You can't undo your move for {slot.bridge.title}, which is sealed, or any before it."
   }
@@ -220,7 +223,7 @@ pub fn Game.answer(edit self, line: Str) -> Text? {
   // The player can try any number of moves without losing the turn or changing the valley.
   claim if asked is some(:give(_) | :withdraw(_) | :undo | :seal(_)) {
     spec council = Council { ..old @council, board: @council.board }
-    identical(self, Game { ..old self, council, replaced: @replaced })
+    identical(self, Game { ..old self, council, undo_stack: @undo_stack })
   }
 
   command = commands.parse(line, player, @council.costs) catch e { return e.message }
@@ -236,27 +239,27 @@ pub fn Game.answer(edit self, line: Str) -> Text? {
         }
       }
 
-      proof move_can_be_undone(posted, @council.board.promises, @replaced, slot)
-      @replaced.push(slot)
+      proof move_can_be_undone(posted, @council.board.promises, @undo_stack, slot)
+      @undo_stack.push(slot)
       "{screens.receipt(@council.settlement(), promise)}\n{@aftermath(before, promise.bridge)}"
     }
     :withdraw(bridge) => {
       if before.promise(player, bridge) is none { return "You have no promise for {bridge.title}." }
       slot = @council.board.slot(player, bridge)
       @council.board.withdraw(player, bridge) catch _ { return screens.already_sealed(bridge) }
-      proof move_can_be_undone(posted, @council.board.promises, @replaced, slot)
-      @replaced.push(slot)
+      proof move_can_be_undone(posted, @council.board.promises, @undo_stack, slot)
+      @undo_stack.push(slot)
       @aftermath(before, bridge)
     }
     :undo => @undo(before)
     :seal(bridges) => {
-      sealing.seal(edit @council, player, bridges) catch e { return screens.refusal(e) }
+      sealing.seal(edit @council, player, bridges) catch e { return screens.seal_refusal(e) }
       @seal_reply(bridges)
     }
     :why(bridge) => reasons.explain(before, bridge)
     :board => @board_screen()
     :done => {
-      @replaced.clear()
+      @undo_stack.clear()
       @seat += 1
       @play_rivals()
     }

@@ -73,9 +73,11 @@ fn Game.try_sealing(edit self, bridge: Bridge) {
 
 // A term that names one neighbor, or else all of them.
 type Ask { neighbor: Village?, ropes: Gift, bridge: Bridge? }
-type Move = give(Gift, Bridge, Ask?) | withdraw(Bridge) | done
 
-fn Move.line(self) -> Text {
+// A move, or the end of the turn.
+type Action = give(Gift, Bridge, Ask?) | withdraw(Bridge) | done
+
+fn Action.line(self) -> Text {
   match self {
     :give(ropes, bridge, none) => "give {ropes} to {bridge.name}"
     :give(ropes, bridge, some(ask)) => {
@@ -88,15 +90,15 @@ fn Move.line(self) -> Text {
 }
 
 // What the player does in each round, before typing done.
-type Turn = List<Move> where it.size <= 3
+type Turn = List<Action> where it.size <= 3
 type Turns = [Turn; 6]
 
-fn Game.make_moves(edit self, moves: Turn) {
-  for move in moves.filter(it => it is not :done) { @type_line(move.line()) }
+fn Game.make_moves(edit self, turn: Turn) {
+  for move in turn.filter(it => it is not :done) { @type_line(move.line()) }
 }
 
 // Small promises that lean on the neighbors often set one another off.
-fn draw_move(edit rng: random.Rng, bridge: Bridge) -> Move {
+fn draw_move(edit rng: random.Rng, bridge: Bridge) -> Action {
   neighbor = player.neighbors().get(rng.below(8))
   ask = Ask { neighbor, ropes: 1 + rng.below(6), bridge: Bridge.all.get(rng.below(6)) }
   match rng.below(4) {

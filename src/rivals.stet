@@ -103,7 +103,7 @@ fn Rival.with_demands(self, council: Council, take promise: Promise, bargain: Ba
     :miserly => {}
     :proud => {
       demand = if is_last {
-        standing_demand(council, @village)
+        kept_demand(council, @village)
       } else {
         fair_share(council, @village, bargain)
       }
@@ -162,7 +162,7 @@ fn fair_share(council: Council, village: Village, bargain: Bargain) -> Term? {
 // The fair share that the village has already asked for, if any. It makes no new demand in the last
 // round, when a neighbor may have no turn left in which to meet it. A sealed promise may be from
 // an earlier round, and what it asks is met for good.
-fn standing_demand(council: Council, village: Village) -> Term? {
+fn kept_demand(council: Council, village: Village) -> Term? {
   claim if result is some(term) and are_demands_modest(council.board.made_by(village)) {
     term.bridge is none and could_be_given(council.board, village, term)
   }

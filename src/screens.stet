@@ -26,7 +26,7 @@ pub fn board(council: Council, player: Village, needs: Needs) -> Text {
     lines.push("")
   }
 
-  lines.push(standing(outcome, player, needs))
+  lines.push(score_line(outcome, player, needs))
   lines.join("\n")
 }
 
@@ -121,7 +121,7 @@ pub fn spare_rope(council: Council, player: Village, bridges: [Bridge]) -> List<
   })
 }
 
-pub fn refusal(reason: Refusal) -> Text {
+pub fn seal_refusal(reason: Refusal) -> Text {
   match reason {
     :sealed(bridge) => already_sealed(bridge)
     :not_supplied(bridge) => "{bridge.title} isn't supplied."
@@ -135,7 +135,7 @@ pub fn refusal(reason: Refusal) -> Text {
 
 pub fn already_sealed(bridge: Bridge) -> Text { "{bridge.title} is sealed." }
 
-pub fn standing(outcome: Settlement, player: Village, needs: Needs) -> Text {
+pub fn score_line(outcome: Settlement, player: Village, needs: Needs) -> Text {
   promised = outcome.promises.filter(promise => promise.giver == player).sum(it => it.ropes)
   score =
     "{outcome.trade(needs)} trade - {outcome.owed(player)} labor = {outcome.score(player, needs)}"
@@ -151,24 +151,24 @@ table Change | verb: Str {
 }
 
 // Tells of a computer village's turn.
-pub fn turn(before: Settlement, after: Settlement, mover: Village) -> List<Text> {
-  [move(before, after, mover)] + ripples(before, after, mover)
+pub fn turn(before: Settlement, after: Settlement, village: Village) -> List<Text> {
+  [revision(before, after, village)] + ripples(before, after, village)
 }
 
 // Tells how a computer village changed its promises.
-fn move(before: Settlement, after: Settlement, mover: Village) -> Text {
+fn revision(before: Settlement, after: Settlement, village: Village) -> Text {
   clauses = Change.all.filter_map(kind => {
     items = Bridge.all.filter_map(bridge => {
       (found, item) =
-        try change(before.promise(mover, bridge), after.promise(mover, bridge), bridge)
+        try change(before.promise(village, bridge), after.promise(village, bridge), bridge)
       if found == kind { item } else { none }
     })
 
     if items.is_empty() { none } else { "{kind.verb} {wording.listed(items)}" }
   })
 
-  if clauses.is_empty() { return "{mover.title} stands firm." }
-  wording.wrapped("", "{mover.title} {clauses.join("; ")}.")
+  if clauses.is_empty() { return "{village.title} stands firm." }
+  wording.wrapped("", "{village.title} {clauses.join("; ")}.")
 }
 
 fn change(before: Promise?, after: Promise?, bridge: Bridge) -> (Change, Text)? {
@@ -179,13 +179,14 @@ fn change(before: Promise?, after: Promise?, bridge: Bridge) -> (Change, Text)? 
   (if now.ropes > was.ropes { :raises } else { :cuts }, "{bridge.title} to {now.ropes}")
 }
 
-// Tells what one village's move did to the bridges and to everyone else's promises.
-pub fn ripples(before: Settlement, after: Settlement, mover: Village) -> List<Text> {
+// Tells what the change in one village's promises did to the bridges and to everyone else's
+// promises.
+pub fn ripples(before: Settlement, after: Settlement, actor: Village) -> List<Text> {
   var lines = List<Text>()
   for bridge in Bridge.all {
-    triggered = mover.neighbors()
+    triggered = actor.neighbors()
       .filter(village => after.is_called(village, bridge) and not before.is_called(village, bridge))
-    unraveled = mover.neighbors()
+    unraveled = actor.neighbors()
       .filter(village => before.is_called(village, bridge) and not after.is_called(village, bridge))
     var news = List<Text>()
     if not triggered.is_empty() { news.push("That triggers {wording.names(triggered)}.") }

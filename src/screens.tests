@@ -6,7 +6,7 @@ const chain: [(Village, Str); 3] = [
   (:eshi, "give 2 to wool"),
 ]
 
-test "the board shows each bridge, its promises and the player's standing" {
+test "the board shows each bridge, its promises and the player's score" {
   expect board(council_of(chain), :eshi, [1, 2, 3, 4]) == """
     Salt bridge, worth 1 to you
       |------------------- | 0 of 20 called in, 19 offered
@@ -69,12 +69,12 @@ test "the ripples of one rope are told, both ways" {
   expect ripples(without, without, :anqa).is_empty()
 }
 
-test "a neighbor's move is told in one sentence" {
+test "a neighbor's revision is told in one sentence" {
   before = council_of([(:belu, "give 3 salt"), (:belu, "give 3 wool"), (:belu, "give 3 tin")])
   after = council_of([(:belu, "give 4 salt"), (:belu, "give 5 wool"), (:belu, "give 1 maize")])
-  expect move(before.settlement(), after.settlement(), :belu)
+  expect revision(before.settlement(), after.settlement(), :belu)
     == "Belu offers 1 to Maize; raises Salt to 4 and Wool to 5; withdraws from Tin."
-  expect move(after.settlement(), before.settlement(), :belu)
+  expect revision(after.settlement(), before.settlement(), :belu)
     == "Belu offers 3 to Tin; cuts Salt to 3 and Wool to 3; withdraws from Maize."
-  expect move(before.settlement(), before.settlement(), :belu) == "Belu stands firm."
+  expect revision(before.settlement(), before.settlement(), :belu) == "Belu stands firm."
 }

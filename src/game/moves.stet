@@ -12,7 +12,7 @@ fn Game.aftermath(self, before: Settlement, moved: Bridge) -> Text {
   var lines = screens.ripples(before, after, player)
   lines.append(screens.own_ripples(before, after, player, moved))
   lines.append(screens.spare_rope(@council, player, [moved]))
-  lines.push(screens.standing(after, player, @needs[Int(player)]))
+  lines.push(screens.score_line(after, player, @needs[Int(player)]))
   lines.join("\n")
 }
 

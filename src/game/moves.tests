@@ -104,7 +104,7 @@ test "a promise that's misread is told why, and isn't a move" {
 
 // Makes a move, and expects its reply to tell just what the printed board shows to have changed
 // in the player's other promises. Returns those lines.
-fn Game.expect_news(edit self, move: Move, moved: Bridge) -> List<Text> {
+fn Game.expect_news(edit self, move: Action, moved: Bridge) -> List<Text> {
   before = @own_rows()
   reply = filled_lines(@answer(move.line()) else "")
   after = @own_rows()

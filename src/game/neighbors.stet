@@ -3,9 +3,9 @@ part of game
 
 fn Game.play_rival(edit self, village: Village) -> List<Text> {
   require village != player
-  proved require @replaced.is_empty()
+  proved require @undo_stack.is_empty()
 
-  // Its move comes from what it knows itself, and all that's told of the move is on the board.
+  // Its promises come from what it knows itself, and all that's told of its turn is on the board.
   claim @council.board.made_by(village)
     == @council.board.sealed_by(village) + wishes((old @rivals)[Int(village) - 1], old @council)
   claim result == screens.turn((old @council).settlement(), @council.settlement(), village)

@@ -2,14 +2,14 @@ import ../bargains
 
 test "in a game with no seals, the player's promises are left alone and no neighbor makes a loss" (
   seed: u64,
-  moves: List<Move>,
+  actions: List<Action>,
 ) {
   var game = start(seed).0
-  for move in moves + List.filled(rounds, Move.done) {
+  for action in actions + List.filled(rounds, Action.done) {
     if game.is_over { break }
     mine = game.council.board.promises.filter(promise => promise.giver == player)
-    game.type_line(move.line())
-    if move is :done {
+    game.type_line(action.line())
+    if action is :done {
       expect game.council.board.promises.filter(promise => promise.giver == player) == mine
     }
   }

@@ -6,7 +6,7 @@ fn Game.seal_reply(self, bridges: [Bridge]) -> Text {
 
   var lines = bridges.map(bridge => screens.handshake(@council, bridge, player))
   lines.append(screens.spare_rope(@council, player, bridges))
-  lines.push(screens.standing(@council.settlement(), player, @needs[Int(player)]))
+  lines.push(screens.score_line(@council.settlement(), player, @needs[Int(player)]))
   lines.join("\n")
 }
 

@@ -1,6 +1,6 @@
 import ../council { Round }
 
-test "until the ending, the rivals' needs show only through their own moves" (seed: u64) {
+test "until the ending, the rivals' needs show only through their own promises" (seed: u64) {
   var game = start(seed).0, twin = start(seed).0
   for village in player.neighbors() { twin.needs[Int(village)] = [99; 4] }
   for round in 1..=rounds {

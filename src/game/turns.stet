@@ -4,8 +4,8 @@ part of game
 // Plays on until it's the player's turn or the game ends, and tells what happened.
 fn Game.play_rivals(edit self) -> Text {
   require not @is_over
-  proved require @replaced.is_empty()
-  claim @replaced.is_empty()
+  proved require @undo_stack.is_empty()
+  claim @undo_stack.is_empty()
   claim @is_over or @is_players_turn()
   claim @needs == old @needs and @council.costs == (old @council).costs
   claim @council.board.made_by(player) == (old @council).board.made_by(player)
@@ -21,13 +21,13 @@ fn Game.play_rivals(edit self) -> Text {
 
   var paragraphs = List<Text>()
   loop {
-    var moves = List<Text>()
+    var lines = List<Text>()
     while @council.speakers.get(@seat) is some(speaker) and speaker != player {
-      moves.append(@play_rival(speaker))
+      lines.append(@play_rival(speaker))
       @seat += 1
     }
 
-    if not moves.is_empty() { paragraphs.push(moves.join("\n")) }
+    if not lines.is_empty() { paragraphs.push(lines.join("\n")) }
     if @seat < @council.speakers.size {
       paragraphs.push(@board_screen())
       break

@@ -3,12 +3,12 @@ part of game
 
 // Takes back the player's latest move of this turn, unless the promise that it made is now sealed.
 fn Game.undo(edit self, before: Settlement) -> Text {
-  slot = @replaced.last() else return "Nothing to undo."
+  slot = @undo_stack.last() else return "Nothing to undo."
   @council.board.restore(slot) catch _ {
     return "You can't undo your move for {slot.bridge.title}, which is sealed, or any before it."
   }
 
-  _ = @replaced.pop()
+  _ = @undo_stack.pop()
   @undo_reply(before, slot)
 }
 
@@ -26,7 +26,7 @@ fn Game.undo_reply(self, before: Settlement, slot: Slot) -> Text {
 }
 
 spec fn Game.undoable(self) -> Slot? {
-  slot = try @replaced.last()
+  slot = try @undo_stack.last()
   if @council.board.sealed_promise(player, slot.bridge) is none { slot } else { none }
 }
 
