@@ -1,5 +1,5 @@
 // Finds the cheapest way for a village to get bridges built, given what the others have promised.
-import ./board { Board, total_promised }
+import ./board { Board, village_total }
 import ./council { Council }
 import ./promises { Promise, has_no_repeats }
 import ./settlement { Settlement }
@@ -17,7 +17,7 @@ pub data Bargain { gifts: Ropes = [0; 4], bought: List<Bridge> = [], is_package:
 
 // The village has the rope for these gifts, and none of them is for a sealed bridge.
 pub spec fn can_give(board: Board, village: Village, gifts: Ropes) -> Bool {
-  gifts.sum() <= stock - total_promised(board.sealed, village) and every bridge: Bridge {
+  gifts.sum() <= stock - village_total(board.sealed, village) and every bridge: Bridge {
     if board.is_sealed(bridge) { gifts[Int(bridge)] == 0 }
   }
 }
@@ -97,12 +97,12 @@ pub fn as_promises(village: Village, gifts: Ropes) -> List<Promise> {
   require gifts.sum() <= stock
   claim every promise in result { promise.giver == village and gifts[Int(promise.bridge)] > 0 }
   claim has_no_repeats(result)
-  claim total_promised(result, village) == gifts.sum()
+  claim village_total(result, village) == gifts.sum()
 
   var promises = List<Promise>()
   for at, bridge in Bridge.all {
     invariant every promise in promises { promise.giver == village and Int(promise.bridge) < at }
-    invariant total_promised(promises, village) == gifts[..at].sum()
+    invariant village_total(promises, village) == gifts[..at].sum()
 
     ropes = gifts[Int(bridge)]
     if ropes > 0 {

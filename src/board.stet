@@ -9,7 +9,7 @@ pub type Board {
   pub readonly sealed: List<Promise> = [],
 }
   // No village has promised more rope than it has.
-  claim every village: Village { total_promised(@promises, village) <= stock }
+  claim every village: Village { village_total(@promises, village) <= stock }
 
   // A village has at most one promise for each bridge.
   claim has_no_repeats(@promises)
@@ -27,15 +27,18 @@ pub data Sealed { bridge: Bridge }
 // place matters because `why` gives its reasons in that order.
 pub data Slot { giver: Village, bridge: Bridge, promise: Promise? = none, at: Size = 0 }
 
-pub spec fn total_promised(promises: [Promise], village: Village) -> Int {
+// The ropes that one village promises, to all the bridges.
+pub spec fn village_total(promises: [Promise], village: Village) -> Int {
   promises.sum(promise => if promise.giver == village { promise.ropes } else { 0 })
 }
 
-pub spec fn total_for(promises: [Promise], bridge: Bridge) -> Int {
+// The ropes that one bridge is promised, by all the villages.
+pub spec fn bridge_total(promises: [Promise], bridge: Bridge) -> Int {
   promises.sum(promise => if promise.bridge == bridge { promise.ropes } else { 0 })
 }
 
-spec fn total_given(promises: [Promise], giver: Village, bridge: Bridge) -> Int {
+// The ropes that one village promises to one bridge.
+spec fn village_bridge_total(promises: [Promise], giver: Village, bridge: Bridge) -> Int {
   promises.sum(promise => if promise.is_for(giver, bridge) { promise.ropes } else { 0 })
 }
 
@@ -49,12 +52,12 @@ pub fn Board.promise(self, giver: Village, bridge: Bridge) -> Promise? {
 
 // The ropes that a village has promised to a bridge, which is 0 if it has no promise there.
 pub fn Board.ropes(self, giver: Village, bridge: Bridge) -> Int {
-  claim result <= total_given(@promises, giver, bridge)
+  claim result <= village_bridge_total(@promises, giver, bridge)
 
   @promise(giver, bridge)?.ropes else 0
 }
 
-pub fn Board.total(self, giver: Village) -> Int {
+pub fn Board.village_total(self, giver: Village) -> Int {
   claim result <= stock
 
   proof bridges_share_the_total(@promises, giver)
@@ -79,14 +82,14 @@ pub fn Board.sealed_promise(self, giver: Village, bridge: Bridge) -> Promise? {
 }
 
 pub fn Board.sealed_ropes(self, bridge: Bridge) -> Int {
-  claim result == total_for(@sealed, bridge)
+  claim result == bridge_total(@sealed, bridge)
 
   @sealed.sum(promise => if promise.bridge == bridge { promise.ropes } else { 0 })
 }
 
 // The ropes that a village can still haggle with.
 pub fn Board.unsealed_stock(self, giver: Village) -> Int {
-  claim result == stock - total_promised(@sealed, giver)
+  claim result == stock - village_total(@sealed, giver)
   claim 0 <= result <= stock
 
   stock - @sealed.sum(promise => if promise.giver == giver { promise.ropes } else { 0 })
@@ -94,7 +97,7 @@ pub fn Board.unsealed_stock(self, giver: Village) -> Int {
 
 // The ropes that a village hasn't promised to the other bridges.
 pub fn Board.free_for(self, giver: Village, bridge: Bridge) -> Int {
-  claim result == stock - total_promised(apart_from(@promises, giver, bridge), giver)
+  claim result == stock - village_total(apart_from(@promises, giver, bridge), giver)
 
   others = @promises.filter(promise => not promise.is_for(giver, bridge))
   stock - others.sum(promise => if promise.giver == giver { promise.ropes } else { 0 })
@@ -107,7 +110,7 @@ pub spec fn apart_from(promises: [Promise], giver: Village, bridge: Bridge) -> [
 // Posts a promise, in place of any that its giver had for the same bridge.
 pub fn Board.post(edit self, promise: Promise) {
   spec others = apart_from(old @promises, promise.giver, promise.bridge)
-  spec is_short = total_promised(others, promise.giver) + promise.ropes > stock
+  spec is_short = village_total(others, promise.giver) + promise.ropes > stock
   claim fails == ((old self).is_sealed(promise.bridge) or is_short)
   claim @promises == if fails { old @promises } else { others + [promise] }
   claim @sealed == old @sealed
@@ -153,7 +156,7 @@ pub spec fn fits(promises: [Promise], slot: Slot) -> Bool {
   promise.giver == slot.giver
     and promise.bridge == slot.bridge
     and slot.at <= others.size
-    and total_promised(others, slot.giver) + promise.ropes <= stock
+    and village_total(others, slot.giver) + promise.ropes <= stock
 }
 
 pub spec fn restored(promises: [Promise], slot: Slot) -> [Promise] {
@@ -184,7 +187,7 @@ pub fn Board.revise(edit self, giver: Village, promises: [Promise]) {
   proved require every promise in promises { not @is_sealed(promise.bridge) }
 
   // It's refused just when the new promises come to more rope than the village has left.
-  claim fails == (total_promised(old @sealed, giver) + total_promised(promises, giver) > stock)
+  claim fails == (village_total(old @sealed, giver) + village_total(promises, giver) > stock)
 
   // The village ends up with its sealed promises and those that it asked for, and the others keep
   // theirs.
@@ -203,7 +206,7 @@ pub fn Board.revise(edit self, giver: Village, promises: [Promise]) {
 
     // The promises so far never come to more than all of them do.
     prove apart_from(revised.promises, giver, promise.bridge) == revised.promises
-    prove total_promised(promises[..at], giver) + promise.ropes <= total_promised(promises, giver)
+    prove village_total(promises[..at], giver) + promise.ropes <= village_total(promises, giver)
     revised.post(promise)
   }
 
@@ -217,7 +220,9 @@ pub fn Board.seal(edit self, bridges: [Bridge]) {
   claim @promises == old @promises
   claim every promise in old @sealed { @sealed.has(promise) }
   claim every promise in @sealed { bridges.has(promise.bridge) or (old @sealed).has(promise) }
-  claim every bridge: Bridge { total_for(old @sealed, bridge) <= total_for(@sealed, bridge) }
+  claim every bridge: Bridge {
+    bridge_total(old @sealed, bridge) <= bridge_total(@sealed, bridge)
+  }
 
   imagined = @promises.filter(promise => bridges.has(promise.bridge) or @sealed.has(promise))
   called = those_called_in(imagined)
@@ -269,7 +274,7 @@ proof fn revision_keeps(board: Board, giver: Village) {
   spec kept = board.kept_from(giver)
   claim is_part(board.sealed, kept)
   claim kept.filter(promise => promise.giver == giver) == board.sealed_by(giver)
-  claim total_promised(kept, giver) == total_promised(board.sealed, giver)
+  claim village_total(kept, giver) == village_total(board.sealed, giver)
   claim every other: Village {
     if other != giver {
       kept.filter(promise => promise.giver == other) == board.made_by(other)
@@ -300,7 +305,7 @@ proof fn own_are_sealed(promises: [Promise], sealed: [Promise], giver: Village) 
   spec found = promises.filter(promise => sealed.has(promise))
   claim kept.filter(promise => promise.giver == giver)
     == found.filter(promise => promise.giver == giver)
-  claim total_promised(kept, giver) == total_promised(found, giver)
+  claim village_total(kept, giver) == village_total(found, giver)
 
   if promises.size > 0 { own_are_sealed(promises[..promises.size - 1], sealed, giver) }
 }
@@ -323,8 +328,8 @@ proof fn open_ropes_fit(
   require one != other, every it in sealed { it.bridge != one and it.bridge != other }
 
   spec found = promises.filter(promise => sealed.has(promise))
-  claim total_given(promises, giver, one) + total_given(promises, giver, other)
-    <= total_promised(promises, giver) - total_promised(found, giver)
+  claim village_bridge_total(promises, giver, one) + village_bridge_total(promises, giver, other)
+    <= village_total(promises, giver) - village_total(found, giver)
 
   if promises.size > 0 {
     open_ropes_fit(promises[..promises.size - 1], sealed, giver, one, other)
@@ -332,7 +337,8 @@ proof fn open_ropes_fit(
 }
 
 proof fn bridges_share_the_total(promises: [Promise], giver: Village) {
-  claim Bridge.all.sum(it => total_given(promises, giver, it)) == total_promised(promises, giver)
+  claim Bridge.all.sum(it => village_bridge_total(promises, giver, it))
+    == village_total(promises, giver)
 
   if promises.size > 0 {
     bridges_share_the_total(promises[..promises.size - 1], giver)

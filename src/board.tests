@@ -56,7 +56,7 @@ const if_belu_gives_salt: List<Term> = [Term { neighbors: [:belu], ropes: 9, bri
 const if_belu_gives_tin: List<Term> = [Term { neighbors: [:belu], ropes: 2, bridge: :tin }]
 
 // Every promise is called in, but Dorma's for Salt leans on Tin, and so isn't sealed with Salt.
-fn with_salt_sealed() -> Board {
+fn salt_sealed_but_for_dorma() -> Board {
   var board = Board()
   board.post(Promise { giver: :anqa, bridge: :salt, ropes: 11, terms: if_belu_gives_salt })
   board.post(Promise { giver: :belu, bridge: :tin, ropes: 2 })
@@ -67,44 +67,44 @@ fn with_salt_sealed() -> Board {
 }
 
 test "sealing takes just the promises that stand without the other bridges" {
-  board = with_salt_sealed()
+  board = salt_sealed_but_for_dorma()
   expect board.promises.map(promise => promise.ropes) == [11, 2, 3, 9]
   expect board.sealed.map(promise => promise.ropes) == [11, 9]
   expect Bridge.all.filter(bridge => board.is_sealed(bridge)) == [:salt]
 }
 
 test "a later seal can lean on an earlier one, and adds nothing to it" {
-  var board = with_salt_sealed()
+  var board = salt_sealed_but_for_dorma()
   board.post(Promise { giver: :eshi, bridge: :tin, ropes: 16, terms: if_belu_gives_salt })
   board.seal([:tin])
   expect board.sealed.map(promise => promise.ropes) == [11, 2, 9, 16]
 }
 
 test "a sealed bridge takes no new promise, even from a village that lacks the rope" {
-  var board = with_salt_sealed()
+  var board = salt_sealed_but_for_dorma()
   promise = Promise { giver: each(Village.all), bridge: :salt, ropes: each(1, 16) }
   expect board.post(promise) fails Sealed { bridge: :salt }
-  expect board == with_salt_sealed()
+  expect board == salt_sealed_but_for_dorma()
 }
 
 test "a sealed promise can't be withdrawn, but an ordinary one for its bridge can" {
-  var board = with_salt_sealed()
+  var board = salt_sealed_but_for_dorma()
   expect board.withdraw(:anqa, :salt) fails Sealed { bridge: :salt }
   board.withdraw(:dorma, :salt)
   expect board.promises.map(promise => promise.ropes) == [11, 2, 9]
 }
 
 test "a revision keeps the sealed promises, and has only the rope that they leave" {
-  var board = with_salt_sealed()
+  var board = salt_sealed_but_for_dorma()
   wool = Promise { giver: :belu, bridge: :wool, ropes: 7 }
   expect board.revise(:belu, [Promise { ..wool, ropes: 8 }]) fails NotEnoughRope { free: 7 }
   board.revise(:belu, [wool])
   board.revise(:dorma, [])
-  expect board.promises == with_salt_sealed().sealed + [wool]
+  expect board.promises == salt_sealed_but_for_dorma().sealed + [wool]
 }
 
 test "a slot goes back to its promise and its place, or to none" {
-  var board = with_salt_sealed()
+  var board = salt_sealed_but_for_dorma()
   giver = each(Village.belu, :eshi)
   slot = board.slot(giver, :tin)
   if each(true, false) {
@@ -114,19 +114,19 @@ test "a slot goes back to its promise and its place, or to none" {
   }
 
   board.restore(slot)
-  expect board == with_salt_sealed()
+  expect board == salt_sealed_but_for_dorma()
 }
 
 test "an ordinary promise can be put back beside sealed ones" {
-  var board = with_salt_sealed()
+  var board = salt_sealed_but_for_dorma()
   slot = board.slot(:dorma, :salt)
   board.withdraw(:dorma, :salt)
   board.restore(slot)
-  expect board == with_salt_sealed()
+  expect board == salt_sealed_but_for_dorma()
 }
 
 test "a slot can't be put back once its new promise is sealed" {
-  var board = with_salt_sealed()
+  var board = salt_sealed_but_for_dorma()
   slot = board.slot(:belu, :tin)
   board.post(Promise { giver: :belu, bridge: :tin, ropes: 7 })
   board.seal([:tin])

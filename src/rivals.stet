@@ -1,7 +1,7 @@
 // How a computer village haggles. It knows its own needs, and of the others only what's public.
 import random { Rng }
 import ./bargains { Amount, Bargain, Ropes, can_give }
-import ./board { Board, open_ropes_are_unsealed, total_promised }
+import ./board { Board, open_ropes_are_unsealed, village_total }
 import ./council { Council, Round, rounds }
 import ./promises { Promise, Term, has_no_repeats }
 import ./valley { Bridge, Demand, Needs, Village, stock }
@@ -34,7 +34,7 @@ pub fn Rival.speak(edit self, council: Council) -> List<Promise> {
   // It speaks only for its own village, and within that village's rope.
   claim every promise in result { promise.giver == @village }
   claim has_no_repeats(result)
-  claim total_promised(council.board.sealed, @village) + total_promised(result, @village) <= stock
+  claim village_total(council.board.sealed, @village) + village_total(result, @village) <= stock
 
   // It offers no rope to a sealed bridge, and asks nobody to.
   claim every promise in result { not council.board.is_sealed(promise.bridge) }
@@ -72,7 +72,7 @@ pub spec fn is_within_reach(board: Board, promise: Promise) -> Bool {
 spec fn could_be_given(board: Board, asker: Village, term: Term) -> Bool {
   if term.bridge is none { return term.ropes <= stock * term.neighbors.size }
   term.neighbors == asker.neighbors()
-    or term.ropes <= term.neighbors.sum(village => stock - total_promised(board.sealed, village))
+    or term.ropes <= term.neighbors.sum(village => stock - village_total(board.sealed, village))
 }
 
 // Each term for rope in all asks no more than its neighbors have. No seal can change that.
@@ -148,7 +148,7 @@ fn fair_share(council: Council, village: Village, bargain: Bargain) -> Term? {
 
   outcome = bargains.outcome_of(council, village, bargain.gifts)
   given: List<Amount> = Village.all.map(it => if bargain.bought.is_empty() {
-    council.board.total(it)
+    council.board.village_total(it)
   } else {
     outcome.owed(it)
   })

@@ -172,7 +172,7 @@ test "in the last round, no village makes a new demand of a named neighbor" (
 }
 
 // Eshi has 9 ropes sealed for Salt, which is the bridge that it wants most.
-fn with_salt_sealed(lines: [(Village, Str)]) -> Council {
+fn with_eshi_sealed_to_salt(lines: [(Village, Str)]) -> Council {
   var council = council_of(lines)
   council.board.post(Promise { giver: :anqa, bridge: :salt, ropes: 11 })
   council.board.post(Promise { giver: :eshi, bridge: :salt, ropes: 9 })
@@ -184,10 +184,10 @@ test "a village closes a gap with the rope that it has left, and no more" (
   temper: Temper,
   seed: u32,
 ) {
-  lacks_three = with_salt_sealed([(:belu, "give 16 to wool"), (:dorma, "give 3 to wool")])
+  lacks_three = with_eshi_sealed_to_salt([(:belu, "give 16 to wool"), (:dorma, "give 3 to wool")])
   expect spoken(temper, rounds, lacks_three, seed).map(it => (it.bridge, it.ropes)) == [(:wool, 3)]
 
-  var lacks_eight = with_salt_sealed([(:belu, "give 14 to wool")])
+  var lacks_eight = with_eshi_sealed_to_salt([(:belu, "give 14 to wool")])
   lacks_eight.round = rounds
   var rival = Rival(:eshi, temper, [255; 4], random.new(seed))
   expect rival.speak(lacks_eight).sum(promise => promise.ropes) == 7
@@ -197,7 +197,7 @@ test "a village gives a sealed bridge nothing, even in trade for one that it wan
   temper: Temper,
   seed: u32,
 ) {
-  council = with_salt_sealed([
+  council = with_eshi_sealed_to_salt([
     (:belu, "give 16 to wool if eshi gives 10 to salt"),
     (:dorma, "give 5 to wool"),
   ])
@@ -205,7 +205,7 @@ test "a village gives a sealed bridge nothing, even in trade for one that it wan
 }
 
 test "the shrewd village asks its favors for the best bridge that isn't sealed" (seed: u32) {
-  var council = with_salt_sealed([(:belu, "give 2 to tin")])
+  var council = with_eshi_sealed_to_salt([(:belu, "give 2 to tin")])
   council.round = 2
   var rival = Rival(:eshi, :shrewd, [20, 6, 0, 4], random.new(seed))
   expect rival.speak(council)

@@ -1,5 +1,5 @@
 // When the player may make a deal final, and if not, why not.
-import ./board { total_for }
+import ./board { bridge_total }
 import ./council { Council }
 import ./valley { Bridge, Village, bridge_sets }
 
@@ -15,7 +15,7 @@ pub type Refusal =
 pub spec fn are_seals_supplied(council: Council) -> Bool {
   every bridge: Bridge {
     if council.board.is_sealed(bridge) {
-      total_for(council.board.sealed, bridge) >= council.costs[Int(bridge)]
+      bridge_total(council.board.sealed, bridge) >= council.costs[Int(bridge)]
     }
   }
 }

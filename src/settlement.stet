@@ -1,5 +1,5 @@
 // What comes of a board: who owes what, which bridges are built, and who wins.
-import ./board { Board, total_for, total_promised }
+import ./board { Board, bridge_total, village_total }
 import ./parts { is_part }
 import ./promises {
   Promise, Term, call_in, has_no_repeats, holds_together, is_lookup, is_supported, leaves_none_out,
@@ -15,7 +15,7 @@ pub type Settlement {
 }
   claim holds_together(@promises, @called)
   claim leaves_none_out(@promises, @called)
-  claim every village: Village { total_promised(@promises, village) <= stock }
+  claim every village: Village { village_total(@promises, village) <= stock }
   claim has_no_repeats(@promises)
 
 pub fn settle(board: Board, costs: Costs) -> Settlement {
@@ -68,7 +68,7 @@ pub fn Settlement.owed(self, village: Village) -> Int {
 
   var total = 0
   for i, promise in @promises {
-    invariant 0 <= total <= total_promised(@promises[..i], village)
+    invariant 0 <= total <= village_total(@promises[..i], village)
 
     if @called[i] and promise.giver == village { total += promise.ropes }
   }
@@ -136,7 +136,7 @@ proof fn support_is_supplied(outcome: Settlement, at: Size, term: Term, count: I
 pub proof fn part_is_called(outcome: Settlement, part: [Promise]) {
   require is_part(part, outcome.promises), stands_alone(part)
   claim every promise in part { outcome.is_called(promise.giver, promise.bridge) }
-  claim every bridge: Bridge { total_for(part, bridge) <= outcome.supplied(bridge) }
+  claim every bridge: Bridge { bridge_total(part, bridge) <= outcome.supplied(bridge) }
 
   part_is_chosen(outcome.promises, outcome.called, part)
 }

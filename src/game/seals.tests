@@ -238,7 +238,7 @@ fn Game.expect_kept(self, sealed: [Promise]) {
     expect outcome.is_called(promise.giver, promise.bridge) and outcome.is_built(promise.bridge)
   }
 
-  for village in Village.all { expect @council.board.total(village) <= 16 }
+  for village in Village.all { expect @council.board.village_total(village) <= 16 }
 }
 
 // The neighbor has nothing unsealed that offers a sealed bridge rope, or asks anyone to.

@@ -99,7 +99,7 @@ test "how Belu rounds its fifth offer doesn't tell which bridge Chaska wants mos
     if needs[1][0] != needs[1].max() { continue }
     game = start(seed).0
     var belu = copy game.rivals[0]
-    has_spoken = game.council.board.total(:belu) > 0
+    has_spoken = game.council.board.village_total(:belu) > 0
     for round in (if has_spoken { 2 } else { 1 })..5 { _ = salt_offer(edit belu, round) }
 
     // The twin differs only in its luck, which has nothing to do with this valley.
