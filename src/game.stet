@@ -11,44 +11,12 @@ import ./rivals { Rival, Temper, are_demands_modest, is_within_reach }
 import ./screens
 import ./sealing
 import ./settlement { Settlement, part_is_called }
-import ./valley { Bridge, Costs, Needs, Village, stock }
+import ./valley { Bridge, Costs, Needs, Village }
 
 part game/moves, game/undo, game/seals, game/questions
 part game/turns, game/neighbors, game/endings, game/secrecy
 
 const player: Village = :anqa
-
-const rules = """
-  Five villages must renew four grass bridges, and you speak for Anqa. Each
-  village has {stock} ropes, and its own secret need for each crossing.
-
-  For {rounds} rounds, the villages take turns to post and revise promises. Then the
-  largest set of promises that meet one another's conditions is called in, and
-  each bridge that's fully supplied is built.
-
-  You score the worth of every built bridge, whoever paid for it, minus 1 labor
-  for each of your ropes that's called in, even if its bridge falls short.
-  The best score wins, but if no bridge is built, nobody does.
-  """
-
-const usage = """
-  give 3 to salt                               promise rope, with no condition
-  give 6 to salt if others give the rest       pay only if the bridge is built
-  give 6 to salt if belu and chaska give 10    name the neighbors you count on
-  give 2 to tin if eshi gives 5 to wool        trade one bridge for another
-  give 2 to tin if eshi gives 9 in all         count rope for any bridge
-  withdraw salt                                take a promise back
-  undo                                         take back your last move
-  seal salt                                    shake hands on a supplied bridge
-  why salt                                     see why its promises are waiting
-  done                                         end your turn
-  board, help, quit
-
-  Join conditions with "and". A new promise for a bridge replaces your old one,
-  and you can try as many as you like before you type done. On each bridge's
-  span, = is rope that would be called in now, and - is rope that's waiting.
-  Sealing a bridge makes its promises final, yours included.
-  """
 
 pub type Game {
   council: Council,
@@ -93,7 +61,7 @@ pub fn start(seed: u64) -> (Game, Text) {
 
   var game = Game { council, needs: dealt.needs, rivals }
   opening =
-    "{rules}\n\n{usage}\n\n{screens.round_title(game.council, player)}\n\n{game.play_rivals()}"
+    "{screens.help()}\n\n{screens.round_title(game.council, player)}\n\n{game.play_rivals()}"
   (game, opening)
 }
 
@@ -234,8 +202,7 @@ pub fn Game.answer(edit self, line: Str) -> Text? {
       @council.board.post(promise) catch e {
         return match e {
           Sealed(it) => screens.already_sealed(it.bridge)
-          NotEnoughRope(it) =>
-            "You have only {it.free.with_noun("rope")} free. Lower or withdraw another promise."
+          NotEnoughRope(it) => screens.not_enough_rope(it.free)
         }
       }
 
@@ -244,7 +211,7 @@ pub fn Game.answer(edit self, line: Str) -> Text? {
       "{screens.receipt(@council.settlement(), promise)}\n{@aftermath(before, promise.bridge)}"
     }
     :withdraw(bridge) => {
-      if before.promise(player, bridge) is none { return "You have no promise for {bridge.title}." }
+      if before.promise(player, bridge) is none { return screens.no_promise(bridge) }
       slot = @council.board.slot(player, bridge)
       @council.board.withdraw(player, bridge) catch _ { return screens.already_sealed(bridge) }
       proof move_can_be_undone(posted, @council.board.promises, @undo_stack, slot)
@@ -263,7 +230,7 @@ pub fn Game.answer(edit self, line: Str) -> Text? {
       @seat += 1
       @play_rivals()
     }
-    :help => "{rules}\n\n{usage}"
+    :help => screens.help()
     :quit => @leave()
   }
 }

@@ -1,10 +1,48 @@
-// The text that's shown during the talks. It's made from what's public and the player's own needs.
+// The text of the talks. It's made from what's public and the player's own needs. The answer to
+// `why` is in reasons.stet, the complaint at a misread line in commands.stet, and the last screen
+// in ending.stet.
 import ./council { Council, rounds }
 import ./promises { Promise }
 import ./sealing { Refusal }
 import ./settlement { Settlement }
 import ./valley { Bridge, Needs, Village, stock }
 import ./wording
+
+const rules = """
+  Five villages must renew four grass bridges, and you speak for Anqa. Each
+  village has {stock} ropes, and its own secret need for each crossing.
+
+  For {rounds} rounds, the villages take turns to post and revise promises. Then the
+  largest set of promises that meet one another's conditions is called in, and
+  each bridge that's fully supplied is built.
+
+  You score the worth of every built bridge, whoever paid for it, minus 1 labor
+  for each of your ropes that's called in, even if its bridge falls short.
+  The best score wins, but if no bridge is built, nobody does.
+  """
+
+const usage = """
+  give 3 to salt                               promise rope, with no condition
+  give 6 to salt if others give the rest       pay only if the bridge is built
+  give 6 to salt if belu and chaska give 10    name the neighbors you count on
+  give 2 to tin if eshi gives 5 to wool        trade one bridge for another
+  give 2 to tin if eshi gives 9 in all         count rope for any bridge
+  withdraw salt                                take a promise back
+  undo                                         take back your last move
+  seal salt                                    shake hands on a supplied bridge
+  why salt                                     see why its promises are waiting
+  done                                         end your turn
+  board, help, quit
+
+  Join conditions with "and". A new promise for a bridge replaces your old one,
+  and you can try as many as you like before you type done. On each bridge's
+  span, = is rope that would be called in now, and - is rope that's waiting.
+  Sealing a bridge makes its promises final, yours included.
+  """
+
+pub fn help() -> Text { "{rules}\n\n{usage}" }
+
+pub fn farewell() -> Text { "You leave the council, and nothing is settled." }
 
 pub fn round_title(council: Council, player: Village) -> Text {
   last = if council.round == rounds { ", the last" } else { "" }
@@ -134,6 +172,18 @@ pub fn seal_refusal(reason: Refusal) -> Text {
 }
 
 pub fn already_sealed(bridge: Bridge) -> Text { "{bridge.title} is sealed." }
+
+pub fn not_enough_rope(free: Int) -> Text {
+  "You have only {free.with_noun("rope")} free. Lower or withdraw another promise."
+}
+
+pub fn no_promise(bridge: Bridge) -> Text { "You have no promise for {bridge.title}." }
+
+pub fn nothing_to_undo() -> Text { "Nothing to undo." }
+
+pub fn undo_stopped_by_seal(bridge: Bridge) -> Text {
+  "You can't undo your move for {bridge.title}, which is sealed, or any before it."
+}
 
 pub fn score_line(outcome: Settlement, player: Village, needs: Needs) -> Text {
   promised = outcome.promises.filter(promise => promise.giver == player).sum(it => it.ropes)

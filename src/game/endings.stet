@@ -10,5 +10,5 @@ fn Game.finish(edit self) -> Text {
 // Ends the game early, when the player quits or the input runs out.
 pub fn Game.leave(edit self) -> Text {
   @is_over = true
-  "You leave the council, and nothing is settled."
+  screens.farewell()
 }

@@ -64,7 +64,7 @@ test "before the ending, nothing is printed but what's public and the player's o
   (dealt, opening) = start(seed)
   var game = dealt, retelling = Retelling(seed, game)
   expect filled_lines(opening)
-    == filled_lines("{rules}\n{usage}\n{screens.round_title(retelling.council, player)}")
+    == filled_lines("{screens.help()}\n{screens.round_title(retelling.council, player)}")
       + retelling.play_on()
   for moves in turns {
     expect game.council == retelling.council and game.prompt() == screens.prompt(retelling.council)

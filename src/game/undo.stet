@@ -3,11 +3,8 @@ part of game
 
 // Takes back the player's latest move of this turn, unless the promise that it made is now sealed.
 fn Game.undo(edit self, before: Settlement) -> Text {
-  slot = @undo_stack.last() else return "Nothing to undo."
-  @council.board.restore(slot) catch _ {
-    return "You can't undo your move for {slot.bridge.title}, which is sealed, or any before it."
-  }
-
+  slot = @undo_stack.last() else return screens.nothing_to_undo()
+  @council.board.restore(slot) catch _ { return screens.undo_stopped_by_seal(slot.bridge) }
   _ = @undo_stack.pop()
   @undo_reply(before, slot)
 }
