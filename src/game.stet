@@ -67,6 +67,9 @@ pub fn start(seed: u64) -> (Game, Text) {
 
 pub fn Game.prompt(self) -> Text { screens.prompt(@council) }
 
+// The only needs that may be shown before the ending.
+fn Game.own_needs(self) -> Needs { @needs[Int(player)] }
+
 // Returns none for a blank line.
 pub fn Game.answer(edit self, line: Str) -> Text? {
   require not @is_over
@@ -129,13 +132,13 @@ pub fn Game.answer(edit self, line: Str) -> Text? {
   // The reply to an accepted move tells what changed between the boards before and after it.
   spec was = (old @council).settlement()
   claim if asked is some(:give(promise)) and is_postable((old @council).board, promise) {
-    result == "{screens.receipt(@council.settlement(), promise)}\n{@aftermath(was, promise.bridge)}"
+    result == screens.move_reply(was, @council.settlement(), player, @own_needs(), promise.bridge)
   }
 
   claim if asked is some(:withdraw(bridge))
       and was.promise(player, bridge) is not none
       and (old @council).board.sealed_promise(player, bridge) is none {
-    result == @aftermath(was, bridge)
+    result == screens.move_reply(was, @council.settlement(), player, @own_needs(), bridge)
   }
 
   // Each accepted move, and nothing else, is kept for `undo`, until the turn ends.
@@ -153,7 +156,7 @@ pub fn Game.answer(edit self, line: Str) -> Text? {
     if (old self).undoable() is some(slot) {
       @council.board.promises == restored(posted, slot)
         and @undo_stack + [slot] == old @undo_stack
-        and result == @undo_reply(was, slot)
+        and result == screens.undo_reply(was, @council, player, @own_needs(), slot.bridge)
     } else {
       identical(self, old self)
     }
@@ -172,12 +175,14 @@ pub fn Game.answer(edit self, line: Str) -> Text? {
 
   // Neither `seal` nor `undo` leaves the player's unsealed promise on a sealed bridge in silence.
   claim if asked is some(:seal(bridges)) and sealing.is_acceptable(old @council, player, bridges) {
-    result is some(reply)
-      and every bridge in bridges { tells_of_spare_rope(reply, @council.board, bridge) }
+    result is some(reply) and every bridge in bridges {
+      screens.tells_of_spare_rope(reply, @council.board, player, bridge)
+    }
   }
 
   claim if asked is some(:undo) and (old self).undoable() is some(slot) {
-    result is some(reply) and tells_of_spare_rope(reply, @council.board, slot.bridge)
+    result is some(reply)
+      and screens.tells_of_spare_rope(reply, @council.board, player, slot.bridge)
   }
 
   // `why` answers for the bridge that was named, as the board stands.
@@ -208,7 +213,7 @@ pub fn Game.answer(edit self, line: Str) -> Text? {
 
       proof move_can_be_undone(posted, @council.board.promises, @undo_stack, slot)
       @undo_stack.push(slot)
-      "{screens.receipt(@council.settlement(), promise)}\n{@aftermath(before, promise.bridge)}"
+      screens.move_reply(before, @council.settlement(), player, @own_needs(), promise.bridge)
     }
     :withdraw(bridge) => {
       if before.promise(player, bridge) is none { return screens.no_promise(bridge) }
@@ -216,12 +221,12 @@ pub fn Game.answer(edit self, line: Str) -> Text? {
       @council.board.withdraw(player, bridge) catch _ { return screens.already_sealed(bridge) }
       proof move_can_be_undone(posted, @council.board.promises, @undo_stack, slot)
       @undo_stack.push(slot)
-      @aftermath(before, bridge)
+      screens.move_reply(before, @council.settlement(), player, @own_needs(), bridge)
     }
     :undo => @undo(before)
     :seal(bridges) => {
       sealing.seal(edit @council, player, bridges) catch e { return screens.seal_refusal(e) }
-      @seal_reply(bridges)
+      screens.seal_reply(@council, player, @own_needs(), bridges)
     }
     :why(bridge) => reasons.explain(before, bridge)
     :board => @board_screen()

@@ -1,6 +1,7 @@
 // The text of the talks. It's made from what's public and the player's own needs. The answer to
 // `why` is in reasons.stet, the complaint at a misread line in commands.stet, and the last screen
 // in ending.stet.
+import ./board { Board }
 import ./council { Council, rounds }
 import ./promises { Promise }
 import ./sealing { Refusal }
@@ -54,6 +55,8 @@ pub fn prompt(council: Council) -> Text {
   turn = if council.round == rounds { "Your LAST turn" } else { "Your turn" }
   "{turn}: give, withdraw, seal, why, board or done?"
 }
+
+// The board
 
 pub fn board(council: Council, player: Village, needs: Needs) -> Text {
   outcome = council.settlement()
@@ -126,6 +129,70 @@ fn promise_rows(
   rows
 }
 
+fn score_line(outcome: Settlement, player: Village, needs: Needs) -> Text {
+  promised = outcome.promises.filter(promise => promise.giver == player).sum(it => it.ropes)
+  score =
+    "{outcome.trade(needs)} trade - {outcome.owed(player)} labor = {outcome.score(player, needs)}"
+  "You've promised {promised} of your {stock} ropes. As things stand: {score}."
+}
+
+// Replies to a command that's accepted
+
+// The reply to `give` or `withdraw`. It needn't look for spare rope, since `give` is refused at a
+// sealed bridge and `withdraw` leaves no promise.
+pub fn move_reply(
+  before: Settlement,
+  after: Settlement,
+  player: Village,
+  needs: Needs,
+  moved: Bridge,
+) -> Text {
+  claim if after.promise(player, moved) is some(it) { result.starts_with(receipt(after, it)) }
+  claim every line in own_ripples(before, after, player, moved) { result.contains(line) }
+
+  var lines = aftermath(before, after, player, moved)
+  lines.push(score_line(after, player, needs))
+  lines.join("\n")
+}
+
+// Unlike `give`, `undo` can put a promise on a sealed bridge, so it has to warn of spare rope.
+pub fn undo_reply(
+  before: Settlement,
+  council: Council,
+  player: Village,
+  needs: Needs,
+  moved: Bridge,
+) -> Text {
+  claim every line in own_ripples(before, council.settlement(), player, moved) {
+    result.contains(line)
+  }
+
+  claim tells_of_spare_rope(result, council.board, player, moved)
+
+  after = council.settlement()
+  var lines: List<Text> = ["You take back your last move for {moved.title}."]
+  lines.append(aftermath(before, after, player, moved))
+  lines.append(closing_lines(council.board, after, player, needs, [moved]))
+  lines.join("\n")
+}
+
+pub fn seal_reply(council: Council, player: Village, needs: Needs, bridges: [Bridge]) -> Text {
+  claim every bridge in bridges { tells_of_spare_rope(result, council.board, player, bridge) }
+
+  var lines = bridges.map(bridge => handshake(council, bridge, player))
+  lines.append(closing_lines(council.board, council.settlement(), player, needs, bridges))
+  lines.join("\n")
+}
+
+// Tells what came of a change to the player's promise for one bridge.
+fn aftermath(before: Settlement, after: Settlement, player: Village, moved: Bridge) -> List<Text> {
+  var lines = List<Text>()
+  if after.promise(player, moved) is some(promise) { lines.push(receipt(after, promise)) }
+  lines.append(ripples(before, after, player))
+  lines.append(own_ripples(before, after, player, moved))
+  lines
+}
+
 // Tells the player what became of the promise that was just posted.
 pub fn receipt(outcome: Settlement, promise: Promise) -> Text {
   state = if outcome.is_called(promise.giver, promise.bridge) {
@@ -135,122 +202,6 @@ pub fn receipt(outcome: Settlement, promise: Promise) -> Text {
   }
 
   "Your promise of {promise.ropes} to {promise.bridge.title} {state}."
-}
-
-// Lists a bridge's sealed promises.
-pub fn handshake(council: Council, bridge: Bridge, player: Village) -> Text {
-  shares = Village.all.filter_map(village => {
-    promise = try council.board.sealed_promise(village, bridge)
-    "{if village == player { "you" } else { village.title }} {promise.ropes}"
-  })
-
-  "{bridge.title} is now sealed: {wording.listed(shares)}."
-}
-
-// Warns of each promise that the player has for one of these bridges, if the bridge is sealed and
-// the promise isn't.
-pub fn spare_rope(council: Council, player: Village, bridges: [Bridge]) -> List<Text> {
-  board = council.board
-  bridges.filter_map(bridge => {
-    promise = try board.promise(player, bridge)
-    if not board.is_sealed(bridge) or board.sealed.has(promise) { return none }
-    name = bridge.title
-    "Your promise of {promise.ropes} to {name} isn't sealed. {name} will be built without it."
-  })
-}
-
-pub fn seal_refusal(reason: Refusal) -> Text {
-  match reason {
-    :sealed(bridge) => already_sealed(bridge)
-    :not_supplied(bridge) => "{bridge.title} isn't supplied."
-    :no_rope => "You have no rope called in for that."
-    :leans_on(bridges) => {
-      "That leans on other bridges. Try: seal {wording.listed(bridges.map(it => "{it.name}"))}"
-    }
-    :unsealable => "That leans on rope that can't be sealed."
-  }
-}
-
-pub fn already_sealed(bridge: Bridge) -> Text { "{bridge.title} is sealed." }
-
-pub fn not_enough_rope(free: Int) -> Text {
-  "You have only {free.with_noun("rope")} free. Lower or withdraw another promise."
-}
-
-pub fn no_promise(bridge: Bridge) -> Text { "You have no promise for {bridge.title}." }
-
-pub fn nothing_to_undo() -> Text { "Nothing to undo." }
-
-pub fn undo_stopped_by_seal(bridge: Bridge) -> Text {
-  "You can't undo your move for {bridge.title}, which is sealed, or any before it."
-}
-
-pub fn score_line(outcome: Settlement, player: Village, needs: Needs) -> Text {
-  promised = outcome.promises.filter(promise => promise.giver == player).sum(it => it.ropes)
-  score =
-    "{outcome.trade(needs)} trade - {outcome.owed(player)} labor = {outcome.score(player, needs)}"
-  "You've promised {promised} of your {stock} ropes. As things stand: {score}."
-}
-
-table Change | verb: Str {
-  offers     | "offers"
-  raises     | "raises"
-  cuts       | "cuts"
-  withdraws  | "withdraws from"
-  rewords    | "changes its terms for"
-}
-
-// Tells of a computer village's turn.
-pub fn turn(before: Settlement, after: Settlement, village: Village) -> List<Text> {
-  [revision(before, after, village)] + ripples(before, after, village)
-}
-
-// Tells how a computer village changed its promises.
-fn revision(before: Settlement, after: Settlement, village: Village) -> Text {
-  clauses = Change.all.filter_map(kind => {
-    items = Bridge.all.filter_map(bridge => {
-      (found, item) =
-        try change(before.promise(village, bridge), after.promise(village, bridge), bridge)
-      if found == kind { item } else { none }
-    })
-
-    if items.is_empty() { none } else { "{kind.verb} {wording.listed(items)}" }
-  })
-
-  if clauses.is_empty() { return "{village.title} stands firm." }
-  wording.wrapped("", "{village.title} {clauses.join("; ")}.")
-}
-
-fn change(before: Promise?, after: Promise?, bridge: Bridge) -> (Change, Text)? {
-  if before == after { return none }
-  now = after else return (:withdraws, "{bridge.title}")
-  was = before else return (:offers, "{now.ropes} to {bridge.title}")
-  if now.ropes == was.ropes { return (:rewords, "{bridge.title}") }
-  (if now.ropes > was.ropes { :raises } else { :cuts }, "{bridge.title} to {now.ropes}")
-}
-
-// Tells what the change in one village's promises did to the bridges and to everyone else's
-// promises.
-pub fn ripples(before: Settlement, after: Settlement, actor: Village) -> List<Text> {
-  var lines = List<Text>()
-  for bridge in Bridge.all {
-    triggered = actor.neighbors()
-      .filter(village => after.is_called(village, bridge) and not before.is_called(village, bridge))
-    unraveled = actor.neighbors()
-      .filter(village => before.is_called(village, bridge) and not after.is_called(village, bridge))
-    var news = List<Text>()
-    if not triggered.is_empty() { news.push("That triggers {wording.names(triggered)}.") }
-    if not unraveled.is_empty() { news.push("That unravels {wording.names(unraveled)}.") }
-    if after.is_built(bridge) != before.is_built(bridge) {
-      news.push(if after.is_built(bridge) { "It's supplied!" } else { "It falls short!" })
-    }
-
-    if not news.is_empty() {
-      lines.push(wording.wrapped("  * ", "{bridge.title}: {news.join(" ")}"))
-    }
-  }
-
-  lines
 }
 
 // Tells what the player's move for one bridge did to its own promises for the others.
@@ -289,4 +240,135 @@ pub fn own_ripples(
       "Your promise of {promise.ropes} to {bridge.title} is now waiting."
     }
   })
+}
+
+// Lists a bridge's sealed promises.
+fn handshake(council: Council, bridge: Bridge, player: Village) -> Text {
+  shares = Village.all.filter_map(village => {
+    promise = try council.board.sealed_promise(village, bridge)
+    "{if village == player { "you" } else { village.title }} {promise.ropes}"
+  })
+
+  "{bridge.title} is now sealed: {wording.listed(shares)}."
+}
+
+// Warns of any spare rope on these bridges, and then gives the score. Spare rope is an unsealed
+// promise of the player's for a sealed bridge.
+fn closing_lines(
+  board: Board,
+  outcome: Settlement,
+  player: Village,
+  needs: Needs,
+  bridges: [Bridge],
+) -> List<Text> {
+  var lines = bridges.filter_map(bridge => {
+    promise = try board.promise(player, bridge)
+    if not board.is_sealed(bridge) or board.sealed.has(promise) { return none }
+    name = bridge.title
+    "Your promise of {promise.ropes} to {name} isn't sealed. {name} will be built without it."
+  })
+
+  lines.push(score_line(outcome, player, needs))
+  lines
+}
+
+// The warning is written out again here, so that a slip in `closing_lines` is caught.
+pub spec fn tells_of_spare_rope(reply: Str, board: Board, player: Village, bridge: Bridge) -> Bool {
+  name = bridge.title
+  promise = board.promise(player, bridge) else return true
+  if not board.is_sealed(bridge) or board.sealed.has(promise) { return true }
+  reply.contains(
+    "Your promise of {promise.ropes} to {name} isn't sealed. {name} will be built without it."
+  )
+}
+
+// Replies to a command that's refused
+
+pub fn already_sealed(bridge: Bridge) -> Text { "{bridge.title} is sealed." }
+
+pub fn not_enough_rope(free: Int) -> Text {
+  "You have only {free.with_noun("rope")} free. Lower or withdraw another promise."
+}
+
+pub fn no_promise(bridge: Bridge) -> Text { "You have no promise for {bridge.title}." }
+
+pub fn nothing_to_undo() -> Text { "Nothing to undo." }
+
+pub fn undo_stopped_by_seal(bridge: Bridge) -> Text {
+  "You can't undo your move for {bridge.title}, which is sealed, or any before it."
+}
+
+pub fn seal_refusal(reason: Refusal) -> Text {
+  match reason {
+    :sealed(bridge) => already_sealed(bridge)
+    :not_supplied(bridge) => "{bridge.title} isn't supplied."
+    :no_rope => "You have no rope called in for that."
+    :leans_on(bridges) => {
+      "That leans on other bridges. Try: seal {wording.listed(bridges.map(it => "{it.name}"))}"
+    }
+    :unsealable => "That leans on rope that can't be sealed."
+  }
+}
+
+// A computer village's turn
+
+// Tells of a computer village's turn.
+pub fn turn(before: Settlement, after: Settlement, village: Village) -> List<Text> {
+  [revision(before, after, village)] + ripples(before, after, village)
+}
+
+table Change | verb: Str {
+  offers     | "offers"
+  raises     | "raises"
+  cuts       | "cuts"
+  withdraws  | "withdraws from"
+  rewords    | "changes its terms for"
+}
+
+// Tells how a computer village changed its promises.
+fn revision(before: Settlement, after: Settlement, village: Village) -> Text {
+  clauses = Change.all.filter_map(kind => {
+    items = Bridge.all.filter_map(bridge => {
+      (found, item) =
+        try change(before.promise(village, bridge), after.promise(village, bridge), bridge)
+      if found == kind { item } else { none }
+    })
+
+    if items.is_empty() { none } else { "{kind.verb} {wording.listed(items)}" }
+  })
+
+  if clauses.is_empty() { return "{village.title} stands firm." }
+  wording.wrapped("", "{village.title} {clauses.join("; ")}.")
+}
+
+fn change(before: Promise?, after: Promise?, bridge: Bridge) -> (Change, Text)? {
+  if before == after { return none }
+  now = after else return (:withdraws, "{bridge.title}")
+  was = before else return (:offers, "{now.ropes} to {bridge.title}")
+  if now.ropes == was.ropes { return (:rewords, "{bridge.title}") }
+  (if now.ropes > was.ropes { :raises } else { :cuts }, "{bridge.title} to {now.ropes}")
+}
+
+// Tells what the change in one village's promises did to the bridges and to everyone else's
+// promises.
+fn ripples(before: Settlement, after: Settlement, actor: Village) -> List<Text> {
+  var lines = List<Text>()
+  for bridge in Bridge.all {
+    triggered = actor.neighbors()
+      .filter(village => after.is_called(village, bridge) and not before.is_called(village, bridge))
+    unraveled = actor.neighbors()
+      .filter(village => before.is_called(village, bridge) and not after.is_called(village, bridge))
+    var news = List<Text>()
+    if not triggered.is_empty() { news.push("That triggers {wording.names(triggered)}.") }
+    if not unraveled.is_empty() { news.push("That unravels {wording.names(unraveled)}.") }
+    if after.is_built(bridge) != before.is_built(bridge) {
+      news.push(if after.is_built(bridge) { "It's supplied!" } else { "It falls short!" })
+    }
+
+    if not news.is_empty() {
+      lines.push(wording.wrapped("  * ", "{bridge.title}: {news.join(" ")}"))
+    }
+  }
+
+  lines
 }

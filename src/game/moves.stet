@@ -1,21 +1,6 @@
 // The player's moves, which are the commands `give` and `withdraw`.
 part of game
 
-fn Game.aftermath(self, before: Settlement, moved: Bridge) -> Text {
-  claim every line in screens.own_ripples(before, @council.settlement(), player, moved) {
-    result.contains(line)
-  }
-
-  claim tells_of_spare_rope(result, @council.board, moved)
-
-  after = @council.settlement()
-  var lines = screens.ripples(before, after, player)
-  lines.append(screens.own_ripples(before, after, player, moved))
-  lines.append(screens.spare_rope(@council, player, [moved]))
-  lines.push(screens.score_line(after, player, @needs[Int(player)]))
-  lines.join("\n")
-}
-
 spec fn is_postable(board: Board, promise: Promise) -> Bool {
   not board.is_sealed(promise.bridge) and promise.ropes <= board.free_for(player, promise.bridge)
 }

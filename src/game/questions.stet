@@ -1,4 +1,4 @@
 // The commands that only ask for something, which are `why`, `board` and `help`.
 part of game
 
-fn Game.board_screen(self) -> Text { screens.board(@council, player, @needs[Int(player)]) }
+fn Game.board_screen(self) -> Text { screens.board(@council, player, @own_needs()) }

@@ -6,20 +6,7 @@ fn Game.undo(edit self, before: Settlement) -> Text {
   slot = @undo_stack.last() else return screens.nothing_to_undo()
   @council.board.restore(slot) catch _ { return screens.undo_stopped_by_seal(slot.bridge) }
   _ = @undo_stack.pop()
-  @undo_reply(before, slot)
-}
-
-fn Game.undo_reply(self, before: Settlement, slot: Slot) -> Text {
-  claim every line in screens.own_ripples(before, @council.settlement(), player, slot.bridge) {
-    result.contains(line)
-  }
-
-  claim tells_of_spare_rope(result, @council.board, slot.bridge)
-
-  heading = "You take back your last move for {slot.bridge.title}."
-  news = @aftermath(before, slot.bridge)
-  promise = slot.promise else return "{heading}\n{news}"
-  "{heading}\n{screens.receipt(@council.settlement(), promise)}\n{news}"
+  screens.undo_reply(before, @council, player, @own_needs(), slot.bridge)
 }
 
 spec fn Game.undoable(self) -> Slot? {
