@@ -105,49 +105,15 @@ pub fn Game.answer(edit self, line: Str) -> Text? {
     }
   }
 
-  // A promise is posted as it was typed if its bridge isn't sealed and the player has the rope, and
-  // else nothing changes. Neither that nor withdrawing one touches the player's promises for the
-  // other bridges.
   spec posted = (old @council).board.promises
-  claim if asked is some(:give(promise)) {
-    if is_postable((old @council).board, promise) {
-      @council.board.promises == apart_from(posted, player, promise.bridge) + [promise]
-    } else {
-      identical(self, old self)
-    }
-  }
-
-  claim if asked is some(:withdraw(bridge)) {
-    if (old @council).board.sealed_promise(player, bridge) is none {
-      @council.board.promises == apart_from(posted, player, bridge)
-    } else {
-      identical(self, old self) and result == screens.already_sealed(bridge)
-    }
-  }
-
-  claim if asked is some(:give(promise)) and (old @council).board.is_sealed(promise.bridge) {
-    result == screens.already_sealed(promise.bridge)
-  }
-
-  // The reply to an accepted move tells what changed between the boards before and after it.
   spec was = (old @council).settlement()
-  claim if asked is some(:give(promise)) and is_postable((old @council).board, promise) {
-    result == screens.move_reply(was, @council.settlement(), player, @own_needs(), promise.bridge)
-  }
+  claim if asked is some(:give(promise)) { give_rules(old self, self, promise, result) }
+  claim if asked is some(:withdraw(bridge)) { withdraw_rules(old self, self, bridge, result) }
 
-  claim if asked is some(:withdraw(bridge))
-      and was.promise(player, bridge) is not none
-      and (old @council).board.sealed_promise(player, bridge) is none {
-    result == screens.move_reply(was, @council.settlement(), player, @own_needs(), bridge)
-  }
-
-  // Each accepted move, and nothing else, is kept for `undo`, until the turn ends.
-  claim if moved_bridge(old @council, asked) is some(bridge) {
-    spec slot = (old @council).board.slot(player, bridge)
-    @undo_stack == old @undo_stack + [slot] and restored(@council.board.promises, slot) == posted
-  } else if asked is some(:done) {
+  // Nothing but a move is kept for `undo`, and only until the turn ends.
+  claim if asked is some(:done) {
     @undo_stack.is_empty()
-  } else if asked is not some(:undo) {
+  } else if asked is not some(:give(_) | :withdraw(_) | :undo) {
     @undo_stack == old @undo_stack
   }
 
@@ -193,36 +159,13 @@ pub fn Game.answer(edit self, line: Str) -> Text? {
   // A line that only asks for something, or is blank or isn't understood, changes nothing.
   claim if asked is none | some(:why(_) | :board | :help) { identical(self, old self) }
 
-  // The player can try any number of moves without losing the turn or changing the valley.
-  claim if asked is some(:give(_) | :withdraw(_) | :undo | :seal(_)) {
-    spec council = Council { ..old @council, board: @council.board }
-    identical(self, Game { ..old self, council, undo_stack: @undo_stack })
-  }
+  claim if asked is some(:undo | :seal(_)) { is_same_turn(old self, self) }
 
   command = commands.parse(line, player, @council.costs) catch e { return e.message }
   before = @council.settlement()
   match try command {
-    :give(promise) => {
-      slot = @council.board.slot(player, promise.bridge)
-      @council.board.post(promise) catch e {
-        return match e {
-          Sealed(it) => screens.already_sealed(it.bridge)
-          NotEnoughRope(it) => screens.not_enough_rope(it.free)
-        }
-      }
-
-      proof move_can_be_undone(posted, @council.board.promises, @undo_stack, slot)
-      @undo_stack.push(slot)
-      screens.move_reply(before, @council.settlement(), player, @own_needs(), promise.bridge)
-    }
-    :withdraw(bridge) => {
-      if before.promise(player, bridge) is none { return screens.no_promise(bridge) }
-      slot = @council.board.slot(player, bridge)
-      @council.board.withdraw(player, bridge) catch _ { return screens.already_sealed(bridge) }
-      proof move_can_be_undone(posted, @council.board.promises, @undo_stack, slot)
-      @undo_stack.push(slot)
-      screens.move_reply(before, @council.settlement(), player, @own_needs(), bridge)
-    }
+    :give(promise) => @make_move(promise.bridge, promise)
+    :withdraw(bridge) => @make_move(bridge, none)
     :undo => @undo(before)
     :seal(bridges) => {
       sealing.seal(edit @council, player, bridges) catch e { return screens.seal_refusal(e) }
@@ -238,6 +181,12 @@ pub fn Game.answer(edit self, line: Str) -> Text? {
     :help => screens.help()
     :quit => @leave()
   }
+}
+
+// Nothing has changed but the board and the moves to undo, so the player hasn't lost the turn.
+spec fn is_same_turn(before: Game, after: Game) -> Bool {
+  council = Council { ..before.council, board: after.council.board }
+  identical(after, Game { ..before, council, undo_stack: after.undo_stack })
 }
 
 // The command that a line gives, if any. Only claims use this.

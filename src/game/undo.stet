@@ -34,7 +34,7 @@ proof fn move_can_be_undone(before: [Promise], after: [Promise], slots: [Slot], 
 // A move followed at once by `undo` leaves the whole game as it was, and so all that comes of it.
 pub fn undo_leaves_no_trace(game: Game, move: Str, undo: Str) -> ProofOnly<Bool> {
   proved require game.is_players_turn()
-  proved require moved_bridge(game.council, understood(move, game.council.costs)) is not none
+  proved require is_move(game.council.board, understood(move, game.council.costs))
   proved require understood(undo, game.council.costs) is some(:undo)
   claim result
 
