@@ -12,3 +12,8 @@ pub fn Game.leave(edit self) -> Text {
   @is_over = true
   screens.farewell()
 }
+
+// The game is over, and nothing else changes.
+spec fn quit_rules(before: Game, after: Game) -> Bool {
+  identical(after, Game { ..before, is_over: true })
+}

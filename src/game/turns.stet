@@ -1,5 +1,22 @@
-// The turns and rounds that pass between one of the player's turns and the next.
+// The command `done`, and the turns and rounds that pass before the player's next turn.
 part of game
+
+fn Game.end_turn(edit self) -> Text {
+  require not @is_over
+  proved require @is_players_turn()
+  claim done_rules(old self, self)
+
+  @undo_stack.clear()
+  @seat += 1
+  @play_rivals()
+}
+
+// The player's promises and the seals stay as they are, and no move of this turn can be undone.
+spec fn done_rules(before: Game, after: Game) -> Bool {
+  after.council.board.made_by(player) == before.council.board.made_by(player)
+    and after.council.board.sealed == before.council.board.sealed
+    and after.undo_stack.is_empty()
+}
 
 // Plays on until it's the player's turn or the game ends, and tells what happened.
 fn Game.play_rivals(edit self) -> Text {
