@@ -8,7 +8,7 @@ import ./deal { deal }
 import ./ending
 import ./promises { Promise }
 import ./reasons
-import ./rivals { Rival, Temper, are_demands_modest, is_within_reach }
+import ./rivals { Rival, Temper, can_keep_demands, is_within_reach }
 import ./screens
 import ./sealing
 import ./settlement { Settlement, part_is_called }
@@ -33,9 +33,9 @@ pub type Game {
   // Every sealed bridge is supplied by sealed rope alone.
   claim sealing.are_seals_supplied(@council)
 
-  // A demand that a computer village keeps from an earlier turn can still be met.
+  // Any demand that the proud village could keep from an earlier turn can still be met.
   claim every village: Village {
-    if village != player { are_demands_modest(@council.board.made_by(village)) }
+    if village != player { can_keep_demands(@council.board, village) }
   }
 
   // The moves to undo are the player's own, and there's always the rope to take each back in turn.

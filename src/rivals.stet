@@ -40,9 +40,11 @@ pub fn Rival.speak(edit self, council: Council) -> List<Promise> {
   claim every promise in result { not council.board.is_sealed(promise.bridge) }
   claim every promise in result { asks_nothing_sealed(council, promise) }
 
-  // It asks no named neighbors for more than they could give, so long as its old demands didn't.
-  claim if are_demands_modest(council.board.made_by(@village)) {
-    every promise in result { is_within_reach(council.board, promise) }
+  // It asks no named neighbors for more than they could give, even in a demand that it keeps.
+  claim if can_keep_demands(council.board, @village) {
+    every promise in result {
+      every term in promise.terms { is_within_reach(council.board, @village, term) }
+    }
   }
 
   var prices: Ropes = [0; 4]
@@ -63,23 +65,23 @@ spec fn asks_nothing_sealed(council: Council, promise: Promise) -> Bool {
   }
 }
 
-pub spec fn is_within_reach(board: Board, promise: Promise) -> Bool {
-  every term in promise.terms { could_be_given(board, promise.giver, term) }
-}
-
-// Sealed rope counts toward a term for rope in all, but is of no use to an open bridge. A village
-// may ask all the others for a bridge's rope, however little they have left.
-spec fn could_be_given(board: Board, asker: Village, term: Term) -> Bool {
+// The rule about demands is that the neighbors who are named could give what's asked. Sealed rope
+// counts toward a term for rope in all, but is of no use to an open bridge. A village may ask all
+// the others for a bridge's rope, however little they have left.
+pub spec fn is_within_reach(board: Board, asker: Village, term: Term) -> Bool {
   if term.bridge is none { return term.ropes <= stock * term.neighbors.size }
   term.neighbors == asker.neighbors()
     or term.ropes <= term.neighbors.sum(village => stock - village_total(board.sealed, village))
 }
 
-// Each term for rope in all asks no more than its neighbors have. No seal can change that.
-pub spec fn are_demands_modest(promises: [Promise]) -> Bool {
-  every promise in promises {
+// In the last round, the proud village repeats an earlier demand for rope in all without looking at
+// it again (`kept_demand`). So its turn only keeps the rule above if those demands are still within
+// reach. They were when it made them, and no seal can change that. Game claims this of every
+// computer village, to carry it from one turn to the next.
+pub spec fn can_keep_demands(board: Board, village: Village) -> Bool {
+  every promise in board.made_by(village) {
     every term in promise.terms {
-      if term.bridge is none { term.ropes <= stock * term.neighbors.size }
+      if term.bridge is none { is_within_reach(board, village, term) }
     }
   }
 }
@@ -90,9 +92,12 @@ fn Rival.with_demands(self, council: Council, take promise: Promise, bargain: Ba
   proved require not council.board.is_sealed(promise.bridge)
   claim result == Promise { ..old promise, terms: result.terms }
   claim if asks_nothing_sealed(council, old promise) { asks_nothing_sealed(council, result) }
-  claim if are_demands_modest(council.board.made_by(@village))
-      and is_within_reach(council.board, old promise) {
-    is_within_reach(council.board, result)
+
+  // Any term that it adds is within reach.
+  claim if can_keep_demands(council.board, @village) {
+    every term in result.terms {
+      (old promise).terms.has(term) or is_within_reach(council.board, result.giver, term)
+    }
   }
 
   is_last = council.round == rounds
@@ -127,7 +132,7 @@ fn Rival.with_demands(self, council: Council, take promise: Promise, bargain: Ba
 // Asks the two neighbors who offer most to a bridge to keep it up, or for a rope more if it's
 // short. Returns none if they couldn't give that much.
 fn counting_on_two(council: Council, promise: Promise, bargain: Bargain) -> Term? {
-  claim if result is some(term) { could_be_given(council.board, promise.giver, term) }
+  claim if result is some(term) { is_within_reach(council.board, promise.giver, term) }
 
   ranked = promise.giver.neighbors().sorted_by(it => -council.board.ropes(it, promise.bridge))
   pair = Village.all.filter(village => ranked[..2].has(village))
@@ -143,7 +148,7 @@ fn counting_on_two(council: Council, promise: Promise, bargain: Bargain) -> Term
 fn fair_share(council: Council, village: Village, bargain: Bargain) -> Term? {
   proved require can_give(council.board, village, bargain.gifts)
   claim if result is some(term) {
-    term.bridge is none and could_be_given(council.board, village, term)
+    term.bridge is none and is_within_reach(council.board, village, term)
   }
 
   outcome = bargains.outcome_of(council, village, bargain.gifts)
@@ -163,8 +168,8 @@ fn fair_share(council: Council, village: Village, bargain: Bargain) -> Term? {
 // round, when a neighbor may have no turn left in which to meet it. A sealed promise may be from
 // an earlier round, and what it asks is met for good.
 fn kept_demand(council: Council, village: Village) -> Term? {
-  claim if result is some(term) and are_demands_modest(council.board.made_by(village)) {
-    term.bridge is none and could_be_given(council.board, village, term)
+  claim if result is some(term) and can_keep_demands(council.board, village) {
+    term.bridge is none and is_within_reach(council.board, village, term)
   }
 
   promise = try council.board.promises.first_where(
@@ -178,7 +183,7 @@ fn favor(council: Council, promise: Promise, favorite: Bridge) -> Term? {
   proved require favorite != promise.bridge
   proved require not council.board.is_sealed(favorite)
     and not council.board.is_sealed(promise.bridge)
-  claim if result is some(term) { could_be_given(council.board, promise.giver, term) }
+  claim if result is some(term) { is_within_reach(council.board, promise.giver, term) }
 
   keenest = try promise.giver.neighbors().max_by(it => council.board.ropes(it, promise.bridge))
   if council.board.ropes(keenest, promise.bridge) == 0 { return none }

@@ -12,7 +12,8 @@ fn Game.play_rival(edit self, village: Village) -> List<Text> {
 
   // It never ends its turn asking named neighbors for more rope than they could give.
   claim every promise in @council.board.made_by(village) {
-    @council.board.sealed.has(promise) or is_within_reach(@council.board, promise)
+    @council.board.sealed.has(promise)
+      or every term in promise.terms { is_within_reach(@council.board, village, term) }
   }
 
   // A computer village changes no promises but its own, and neither seals nor unseals any.
@@ -27,7 +28,14 @@ fn Game.play_rival(edit self, village: Village) -> List<Text> {
   edit rival =
     @rivals.first_where(it => it.village == village) else panic("it's a computer village")
   promises = rival.speak(@council)
-  prove are_demands_modest(@council.board.sealed_by(village))
+
+  // Its sealed promises stay beside the new ones, so Game's claim on demands needs them too.
+  prove every promise in @council.board.sealed_by(village) {
+    every term in promise.terms {
+      if term.bridge is none { is_within_reach(@council.board, village, term) }
+    }
+  }
+
   @council.board.revise(village, promises) catch _ { panic("a rival stays within its stock") }
   screens.turn(before, @council.settlement(), village)
 }
