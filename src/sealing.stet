@@ -77,7 +77,8 @@ fn refusal(council: Council, player: Village, named: [Bridge]) -> Refusal {
 
   if not named.any(bridge => outcome.is_called(player, bridge)) { return :no_rope }
 
-  // With at most three bridges to add, the first of these sets adds the fewest and the earliest.
+  // The hint adds the fewest bridges, and on a tie the earliest. `bridge_sets` goes by size and
+  // then by the last bridge, which comes to the same since there are at most three to choose from.
   for wider in bridge_sets() {
     if named.all(bridge => wider.has(bridge)) and is_acceptable(council, player, wider) {
       return :leans_on(wider)

@@ -23,7 +23,9 @@ pub table Bridge | title: Str {
   tin            | "Tin"
 }
 
-// Every set of one or more bridges, from the smallest to the largest.
+// Every set of one or more bridges, from the smallest to the largest. Sets of one size are in the
+// order of their last bridges, then of their last but one, and so on. A refused seal's hint and a
+// computer village's choice of bargain both break ties by this order, so changing it changes games.
 pub fn bridge_sets() -> List<List<Bridge>> {
   var sets = List<List<Bridge>>()
   for bits in 1..(1 << Bridge.all.size) {
