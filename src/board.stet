@@ -215,7 +215,8 @@ pub fn Board.revise(edit self, giver: Village, promises: [Promise]) {
 }
 
 // Seals all that would be called in on a board with only these bridges' promises and those that
-// are sealed already.
+// are sealed already. It checks nothing, and would seal a bridge that falls short or a deal that
+// the player has no part in. To seal a deal in a game, call `sealing.seal`, which refuses those.
 pub fn Board.seal(edit self, bridges: [Bridge]) {
   claim @promises == old @promises
   claim every promise in old @sealed { @sealed.has(promise) }
@@ -251,6 +252,8 @@ pub spec fn Board.made_by(self, giver: Village) -> [Promise] {
   @promises.filter(promise => promise.giver == giver)
 }
 
+// Taking down one village's promise leaves every other village's as they were. `Board.withdraw`
+// needs this.
 proof fn others_are_kept(promises: [Promise], giver: Village, bridge: Bridge) {
   claim every other: Village {
     if other != giver {
@@ -264,12 +267,17 @@ proof fn others_are_kept(promises: [Promise], giver: Village, bridge: Bridge) {
   }
 }
 
+// With no repeats, leaving out a promise's slot leaves out just that promise. `Board.slot` needs
+// this to show that putting it back in its place gives the same list.
 proof fn only_one_is_left_out(promises: [Promise], at: Size) {
   require has_no_repeats(promises), at < promises.size
   claim apart_from(promises, promises[at].giver, promises[at].bridge)
     == promises[..at] + promises[at + 1..]
 }
 
+// A revision starts from all the sealed promises and all the other villages' promises, and from no
+// more of the giver's own. `Board.revise` needs this to make a Board of them, and to count the rope
+// that's left.
 proof fn revision_keeps(board: Board, giver: Village) {
   spec kept = board.kept_from(giver)
   claim is_part(board.sealed, kept)
@@ -300,6 +308,8 @@ proof fn revision_keeps(board: Board, giver: Village) {
   }
 }
 
+// The giver's promises that a revision keeps are just its sealed ones. This is the induction for
+// `revision_keeps`.
 proof fn own_are_sealed(promises: [Promise], sealed: [Promise], giver: Village) {
   spec kept = promises.filter(promise => promise.giver != giver or sealed.has(promise))
   spec found = promises.filter(promise => sealed.has(promise))
@@ -310,7 +320,8 @@ proof fn own_are_sealed(promises: [Promise], sealed: [Promise], giver: Village) 
   if promises.size > 0 { own_are_sealed(promises[..promises.size - 1], sealed, giver) }
 }
 
-// What a village has promised to two open bridges comes out of its unsealed rope.
+// What a village has promised to two open bridges comes out of its unsealed rope. `rivals.favor`
+// needs this to show that the neighbor could give what it's asked.
 pub proof fn open_ropes_are_unsealed(board: Board, giver: Village, one: Bridge, other: Bridge) {
   require one != other, not board.is_sealed(one), not board.is_sealed(other)
   claim board.ropes(giver, one) + board.ropes(giver, other) <= board.unsealed_stock(giver)
@@ -318,6 +329,8 @@ pub proof fn open_ropes_are_unsealed(board: Board, giver: Village, one: Bridge, 
   open_ropes_fit(board.promises, board.sealed, giver, one, other)
 }
 
+// A village's promises for two bridges with nothing sealed are among its unsealed ones. This is the
+// induction for `open_ropes_are_unsealed`.
 proof fn open_ropes_fit(
   promises: [Promise],
   sealed: [Promise],
@@ -336,6 +349,8 @@ proof fn open_ropes_fit(
   }
 }
 
+// What a village promises to each of the four bridges adds up to all that it promises.
+// `Board.village_total` needs this to show that its sum is within the stock.
 proof fn bridges_share_the_total(promises: [Promise], giver: Village) {
   claim Bridge.all.sum(it => village_bridge_total(promises, giver, it))
     == village_total(promises, giver)

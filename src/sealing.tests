@@ -60,7 +60,9 @@ test "the hint adds the earliest bridge that would do, though a later one would 
   expect refusal_of(lines, [:maize, :tin]) is none
 }
 
-// The model follows the ticket's words, on plain lists.
+// The rest of this file compares sealing with a model, which follows NOTES.md's rules on what's
+// sealed and why a seal is refused. It works on plain lists, and must stay apart from sealing.stet.
+
 fn called_of(promises: [Promise]) -> List<Promise> {
   called = call_in(promises)
   List.filled_by(promises.size, i => i).filter(i => called[i]).map(i => promises[i])
