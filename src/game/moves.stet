@@ -19,7 +19,7 @@ fn Game.make_move(edit self, bridge: Bridge, wanted: Promise?) -> Text {
     }
   } catch e {
     return match e {
-      Sealed(_) => screens.already_sealed(bridge)
+      Sealed(it) => screens.already_sealed(it.bridge)
       NotEnoughRope(it) => screens.not_enough_rope(it.free)
     }
   }
