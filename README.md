@@ -1,18 +1,24 @@
 # Pledges for the Bridge
 
-A negotiation game for the terminal. You speak for Anqa, one of five mountain villages that must
-renew four grass bridges. Each village has 16 ropes, and its own secret need for each crossing.
+This is a negotiation game for the terminal, about getting neighbors to share the cost of something
+that they all want. You speak for Anqa, one of five mountain villages that must renew four grass
+bridges. Each village has 16 ropes, and its own secret need for each crossing. No village can build
+a bridge alone, so you make promises with conditions, and one small pledge can trigger or unravel
+everyone else's.
 
-For six rounds, you and four computer villages take turns to post and revise conditional promises.
-Then the largest set of promises that support one another is called in, and each bridge that's
-fully supplied is built. You score the worth of every built bridge, minus one for each of your ropes
-that's called in. The best score wins, but if no bridge is built, nobody does.
+For six rounds, you and four computer villages take turns to post and revise promises. Then the
+largest set of promises that support one another is called in, and each bridge that's fully supplied
+is built. You score the worth of every built bridge, minus one for each of your ropes that's called
+in. The best score wins, but if no bridge is built, nobody does.
 
-## Playing
+Your neighbors will test how little they can offer. One is eager, one miserly, one proud and one
+shrewd. At the end you learn who was which, and what they needed.
 
-    stet build
-    tmp/main               # a new valley
-    tmp/main --seed 270    # the same valley again
+## How to play
+
+Build the game with `stet build`, and run `tmp/main` to play in a new valley. The first line shows
+the game's seed, and `tmp/main --seed N` plays that valley again. On your turn, you can type as many
+of these commands as you like before `done`.
 
 | Type | To |
 |-|-|
@@ -28,47 +34,107 @@ that's called in. The best score wins, but if no bridge is built, nobody does.
 | `done` | end your turn |
 | `board`, `help`, `quit` | see the board or the rules, or leave |
 
-Join conditions with `and`. With seed 270, type `done` twice, and the board includes this:
+You can join conditions with `and`. Each village has one promise for each bridge, and a new one
+replaces the old.
 
+Until a promise is sealed, its village can still back out. Only you can seal, and only a deal that
+you have rope in. The deal has to stand alone, with no help but from what's already sealed. If it
+leans on other bridges that could be sealed with it, you're told which to name. A promise that's
+waiting, or leans on rope outside the deal, stays unsealed. If it's yours, you're warned and can
+withdraw it, since you'd still pay it if it were called in.
+
+A move is a `give` or `withdraw` that's accepted. Each `undo` goes one move further back, as far as
+the start of your turn. It can't take back a seal, and it stops at a move whose promise is sealed.
+
+## A whole game
+
+Run `tmp/main --seed 270`, and type each line that follows a `>`. The prompts are left out here, and
+`…` stands for other lines that are left out. First let your neighbors bid for two rounds.
+
+    > done
+    …
+    > done
+    …
     Salt bridge, worth 9 to you
       |-------------      | 0 of 19 called in, 13 offered
       waiting  Belu    4 if others give 15
       waiting  Chaska  1 if others give 18 and Anqa gives 6 in all
       waiting  Eshi    8 if others give 11
+    …
 
-Now `give 6 to salt if others give the rest` sets off all three:
+Salt lacks six ropes, so one promise of yours sets off all three of theirs.
 
+    > give 6 to salt if others give the rest
     Your promise of 6 to Salt would be called in.
       * Salt: That triggers Belu, Chaska and Eshi. It's supplied!
     You've promised 6 of your 16 ropes. As things stand: 9 trade - 6 labor = 3.
 
-A move can also set off your own promises for the other bridges. Had you first typed
-`give 5 to tin if belu gives 4 to salt`, the reply would include:
+It costs nothing to see whether five would do. They don't, so take that move back, and seal the deal
+before anyone backs out.
 
-    Your promise of 5 to Tin would now be called in.
-
-But could you get Salt for less? Try 5, and if that falls short, `undo` puts your promise back, word
-for word. Each further `undo` goes one move further back, as far as the start of your turn.
-
-Your neighbors are testing you too. One is eager, one miserly, one proud and one shrewd, and you
-learn who was which, and what they needed, at the end.
-
-Or settle now, before anyone backs out, with `seal salt`:
-
+    > give 5 to salt if others give the rest
+    Your promise of 5 to Salt is waiting.
+      * Salt: That unravels Belu, Chaska and Eshi. It falls short!
+    You've promised 5 of your 16 ropes. As things stand: 0 trade - 0 labor = 0.
+    > undo
+    You take back your last move for Salt.
+    Your promise of 6 to Salt would be called in.
+      * Salt: That triggers Belu, Chaska and Eshi. It's supplied!
+    You've promised 6 of your 16 ropes. As things stand: 9 trade - 6 labor = 3.
+    > seal salt
     Salt is now sealed: you 6, Belu 4, Chaska 1 and Eshi 8.
+    You've promised 6 of your 16 ropes. As things stand: 9 trade - 6 labor = 3.
 
-Those promises are final, yours included, so Salt will be built. Everyone haggles on for the other
-bridges with the rope that they have left. Only you can seal, and only a deal that you have rope in.
-It has to stand alone, with no help but from what's already sealed. If it leans on other bridges
-that could be sealed with it, you're told which to name. `undo` can't take back a seal, and stops at
-a move whose promise is sealed, though you can still withdraw your earlier, unsealed promises.
+Your neighbors haggle on with the rope that they have left. Wait for the last round.
 
-If your own promise for a bridge leans on rope outside the deal, or is waiting, the bridge may be
-sealed without it. You still pay it if it's called in, so you're warned, and can withdraw it:
+    > done
+    …
+    > done
+    …
+    > done
+    …
+    Tin bridge, worth 6 to you
+      |----------------------------------| 0 of 34 called in, 37 offered
+      waiting  Belu    9 if others give 25
+      waiting  Chaska  7 if others give 27 and Anqa gives 8 in all
+      waiting  Dorma  14 if others give 20
+      waiting  Eshi    7 if others give 27
+    …
 
-    Your promise of 3 to Salt isn't sealed. Salt will be built without it.
+Tin has offers enough, but Chaska is holding out for two more ropes from you. Give them, and seal
+Tin too, since Chaska has a turn after yours.
 
-You get the same warning when `undo` puts a promise back on a sealed bridge.
+    > give 2 to tin if others give the rest
+    Your promise of 2 to Tin would be called in.
+      * Tin: That triggers Belu, Chaska, Dorma and Eshi. It's supplied!
+    You've promised 8 of your 16 ropes. As things stand: 15 trade - 8 labor = 7.
+    > seal tin
+    Tin is now sealed: you 2, Belu 9, Chaska 7, Dorma 14 and Eshi 7.
+    You've promised 8 of your 16 ropes. As things stand: 15 trade - 8 labor = 7.
+    > done
+    Chaska stands firm.
+
+    === The promises are called in ===
+
+    Salt  /\_____________/\  is built, with 19 of 19 ropes.
+    Wool  /\             /\  is never begun.
+    Maize /\             /\  is never begun.
+    Tin   /\_____________/\  is built, with 39 of 34 ropes.
+
+    What each bridge was worth to each village, and (the ropes it gave):
+            Salt    Wool  Maize  Tin      Trade  Labor  Score
+    Anqa     9 (6)  15     0      6 (2)      15      8      7
+    Belu     7 (4)   9     1     13 (9)      20     13      7
+    Eshi    12 (8)   5     4      9 (7)      21     15      6
+    Dorma    3       2     9     16 (14)     19     14      5
+    Chaska   2 (1)   5    14      9 (7)      11      8      3
+
+    Belu is miserly: it likes to test how little it can give.
+    Chaska is proud: it hates to carry a village that gives too little.
+    Dorma is eager: it likes to offer early, and to count on two neighbors.
+    Eshi is shrewd: it likes to trade its help for the bridge that it wants most.
+
+    Anqa and Belu share the win.
 
 ## What's proved
 

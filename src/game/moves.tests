@@ -1,5 +1,4 @@
 test "the player is told what each promise and withdrawal sets off" {
-  // This is the example in README.md.
   var game = game_after(270, ["done", "done"])
   game.expect_talks("""
     > give 6 to salt if others give the rest
