@@ -138,86 +138,55 @@ Tin too, since Chaska has a turn after yours.
 
 ## What's proved
 
-These rules are about what the game works out. Reading what you type, and printing the answers, are
-only tested, unless a rule says what's printed.
+The three rules of the brief, SPEC.md, are proved for every game.
 
-Promises and scores:
-- Every promise that's called in has its condition met by other villages' promises that are called
-  in. No promise is left out that could have joined them, alone or together with others. The search
-  for that set always ends.
-- A promise is waiting only if its condition isn't met.
-- No village has promised, or owes, more rope than it has, sealed and unsealed together.
-- A bridge is built exactly when the rope that's called in for it reaches its cost.
-- If your promise asks for all the rest of its bridge's rope, it's called in only if that bridge is
-  built.
-- A score is the worth of the built bridges minus the rope that's owed.
-- If a bridge is built, the villages with the best score win. If none is, and only then, the ending
-  closes with `No bridge is built, and nobody wins.`
+1. Every promise that's called in has its condition met by other villages' promises that are called
+   in, and none is left out that could have joined them, alone or together with others.
+2. No village promises or owes more rope than it has.
+3. A bridge is built when the rope that's called in for it reaches its cost, and only then.
 
-Your turn:
-- A promise is refused just when its bridge is sealed or you lack the rope. You can withdraw any
-  promise of yours that isn't sealed.
-- Only your `give`, `withdraw` and `undo` change your promises. Each changes just your promise for
-  one bridge, and doesn't end your turn.
-- `why`, `board`, `help`, and any line that's refused or isn't understood, change nothing.
-- When your `give`, `withdraw` or `undo` changes whether your promise for another bridge is called
-  in, the reply says so, with the right ropes and bridge. That it never says so otherwise is proved
-  for that part of the reply, and only tested for the rest.
-- An accepted `give` or `withdraw` followed at once by `undo` leaves the whole game exactly as it
-  was.
-- `undo` takes back your latest move of this turn that isn't undone yet, and never one from an
-  earlier turn. It says `Nothing to undo.` just when there's no such move. If that move's promise is
-  now sealed, it refuses and names the bridge. In both cases, it changes nothing.
+The rules below are proved too. Like those three, they're about what the game works out, and cover
+what's printed only where they say so.
 
-Sealing:
-- A sealed promise never changes, and other sealed promises meet its condition. Whatever happens
-  next, it's called in and its bridge is built.
-- Only your `seal` seals anything. It doesn't change anyone's ropes or conditions, or what's called
-  in, and doesn't end your turn.
-- An accepted `seal` seals just the bridges that you named, and at least one more promise of yours.
-- A hint to seal more bridges includes those that you named, and taking it works.
-- When `seal` or `undo` leaves your unsealed promise on a sealed bridge that you named or took a
-  move back for, the reply says so, with the right ropes and bridge.
-
-Your neighbors:
-- A computer village changes only its own promises, and never tries to promise more rope than it
-  has. After its turn, none of its unsealed promises is for a sealed bridge, or asks for rope for
-  one.
-- A computer village never ends its turn with a demand that one or two named neighbors couldn't meet
-  with the rope that they haven't sealed for other bridges. That goes for each demand alone.
-- A computer village decides from what's public, and from its own needs, temper and luck. What
-  you're told of its move comes from the board alone.
-- The reply to any line but `done` is the same whatever your neighbors need.
-
-The whole game:
-- No line that you type, and no computer village's turn, can crash it. That leaves out running out
-  of memory, and doesn't say how long a turn takes.
-- As they're dealt, every village's needs add up to 30, and a bridge costs 56% to 66% of what it's
-  worth to all five, rounded down.
-- The ending comes only when the last round is over, and is worked out from the last board and the
-  villages' needs.
+- **The result.** A score is the worth of the built bridges minus the rope that's owed. The best
+  scores win if a bridge is built, and otherwise the ending says that nobody does.
+- **Your moves.** Only your `give`, `withdraw` and `undo` change your promises, one bridge at a
+  time. A promise is refused just when its bridge is sealed or you lack the rope. A line that's
+  refused, isn't understood or only asks for something changes nothing. When a move or `undo`
+  changes whether your promise for another bridge is called in, the reply says so.
+- **Undo.** It takes back your latest move of this turn, unless that promise is sealed, and says
+  `Nothing to undo.` just when none is left. A move that's undone at once leaves no trace.
+- **Seals.** Only your `seal` seals anything, and it changes nobody's ropes or conditions. A sealed
+  promise never changes and is called in, and its bridge is built. A hint to seal more bridges
+  works. When `seal` or `undo` leaves your unsealed promise on a sealed bridge that you named or
+  took a move back for, the reply warns you.
+- **Your neighbors.** Each decides from what's public and its own needs, temper and luck, and
+  changes only its own promises. It never ends its turn with a demand that one or two named
+  neighbors lack the rope to meet, judging each demand alone.
+- **Secrecy.** The reply to any line but `done` is the same whatever your neighbors need, and the
+  ending comes only after the last round.
+- **Crashes.** No line that you type, and no neighbor's turn, can crash the game, unless it runs out
+  of memory.
 
 ## What's only tested
 
-- Reading what you type, including the words "the rest", and the exit codes.
-- What's printed, beyond the rules above. That includes the numbers and labels on the board, the
-  reasons that `why` gives, and the ending's bridges, needs, gifts, scores, tempers and winners. A
-  test works out the ending afresh for whole games.
-- That the game starts with the needs and costs that were dealt, that turns and tempers are drawn,
-  and that no turn is skipped.
-- That a computer village is given only its own needs, and luck that has no link to the others'.
-- That the opening and the replies to `done` show no neighbor's needs before the ending. Whole
-  games are retold from what's public and your own needs, and must print the same lines. The seed
-  is shown, though, and playing it to its end elsewhere reveals them.
-- Which seals are accepted, just which promises they take, the reason for a refusal, and that a hint
-  adds the fewest and earliest bridges. 9,000 drawn seals are compared with a plain model.
-- That after its first line, the reply to `undo` is what you'd get by typing the `give` or
-  `withdraw` that puts things back, where that would be accepted. The two are compared in 100 games
-  of drawn moves, seals and undos.
-- That no reply warns of an unsealed promise but those in the rule above, and where the warnings
-  come. Every reply is compared with the printed board in 400 games of drawn lines.
-- That a computer village's last promises never risk leaving it with less than the bridges sealed by
-  then would, which is 0 if there are none, and make no new demand of a named neighbor.
-- That the eager village asks `others` for the rest when its two neighbors lack the rope, and still
-  names them when they have just enough.
-- That careful play wins more often than idling, bluffing or overpaying.
+- **Reading and printing.** Tests check how your lines are read, the exit codes, the game above, and
+  all else that's printed, including the board, `why` and the ending. They also check that no reply
+  tells of a change or gives a warning that it shouldn't.
+- **Setting up.** Tests check that the game uses the needs and costs that were dealt, that turns and
+  tempers are drawn, and that no turn is skipped.
+- **The rest of secrecy.** Tests check that each neighbor is given only its own needs, that its luck
+  has no link to the others' needs, and that the opening and the replies to `done` show none of
+  their needs before the ending. Playing the same seed to its end elsewhere does reveal them.
+- **Which deals can be sealed.** Tests compare that, the promises that a seal takes, the reason for
+  a refusal and the choice of hint with a plain model.
+- **How your neighbors play.** Tests check their tempers, and that their last promises risk no loss
+  beyond what's already sealed. A seal can leave a neighbor with a loss. Tests also check that
+  careful play wins more often than idling, bluffing or overpaying.
+
+## Changing the game
+
+NOTES.md has the game's finer rules. Start reading the code at `Game.answer` in src/game.stet, which
+answers each line. In src/game/, each subject has a file with its code and its proved rules, and a
+file with its tests. The helpers that those tests share are in src/game.tests. To check a change,
+run `stet prove --thorough` and `stet test --thorough --scripts`.
