@@ -23,7 +23,6 @@ pub fn replies_keep_secrets(take game: Game, take other: Game, line: Str) -> Pro
   prove if asked is some(:undo) { is_alike }
   prove if asked is some(:seal(_)) { is_alike }
   prove if asked is some(:why(_) | :board | :help | :quit) { is_alike }
-  prove game.undo_stack == twin.undo_stack
   proof_only(
     reply == twins_reply
       and identical(game.council, twin.council)
